@@ -1,0 +1,15 @@
+# Notes
+
+## Open questions
+- **May a stripe be narrower than its repeat?** Taken as no, since some of its rows would then have no binding point. Any greater width will do, whole repeats or not.
+- **Which are the "several weaves"?** Taken as satin, sateen (its reverse face), twill and plain weave. Satins of 4 and 6 have no fixed step that scatters, so they're rejected, and no irregular satin is put in their place.
+- **Are the sides of the grid "repeat edges"?** Taken as yes: the stripes repeat across the loom, so the last one borders the first. Selvedges are left to the weaver.
+- **What if the best scatter breaks the span limit?** A lower-ranked step is used if that saves the design, and the output shows its rank.
+
+## Rules that must always hold
+1. Within a satin repeat, every row and every column has exactly one binding point.
+2. I'm shown every satin step for my repeat, ranked by the true distance between its nearest binding points.
+3. No loose span in my cloth is over my limit, on either face, even across stripe borders and repeat edges.
+4. Each thread is on one shaft, and threads share a shaft only when they always rise together.
+5. My design never needs more shafts than my loom has.
+6. My design is rejected only if no choice of steps and alignment would fit.
