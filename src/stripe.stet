@@ -1,0 +1,47 @@
+// A stripe as the designer asks for it, before its step and alignment are chosen.
+import ./steps
+import ./weave { Face, Repeat }
+
+pub table Kind | face: Face | is_scattered: Bool {
+  satin        | :warp      | true
+  sateen       | :weft      | true
+  twill        | :warp      | false
+  plain        | :warp      | false
+}
+
+// A stripe holds at least one whole repeat, so every pick is tied somewhere inside it.
+pub data Stripe { kind: Kind, repeat: Repeat, width: Int } where width >= repeat
+
+pub table Mistake | message: Str {
+  unknown_weave   | "the weave has to be satin, sateen, twill or plain"
+  wrong_form      | "write WEAVE:REPEAT:THREADS, as in satin:8:16, or plain:THREADS"
+  not_a_number    | "the repeat and the threads have to be whole numbers"
+  too_large       | "a number is too large"
+  short_repeat    | "the repeat has to be at least 2"
+  too_narrow      | "a stripe needs at least as many threads as its repeat"
+}
+
+// Reads a stripe such as "satin:8:16" or "plain:4".
+pub fn parse(text: Str) -> Stripe {
+  parts = text.split(':').list()
+  kind = Kind.from_name(parts[0]) else fail Mistake.unknown_weave
+  (repeat, width) = match parts {
+    [_, threads] if kind == :plain => (2, parse_number(threads))
+    [_, size, threads] if kind != :plain => (parse_number(size), parse_number(threads))
+    else => fail Mistake.wrong_form
+  }
+
+  if repeat < 2 { fail Mistake.short_repeat }
+  if width < repeat { fail Mistake.too_narrow }
+  Stripe { kind, repeat, width }
+}
+
+fn parse_number(text: Str) -> Int {
+  if text.is_empty() or not text.bytes.all(byte => byte.is_digit()) { fail Mistake.not_a_number }
+  text.to_int() else fail Mistake.too_large
+}
+
+// The steps that this stripe may use, in groups of equal scatter, with the best group first.
+pub fn Stripe.steps_by_rank(self) -> List<List<Size>> {
+  if @kind.is_scattered { steps.ranks(@repeat).map(rank => rank.steps) } else { [[1]] }
+}

@@ -1,0 +1,19 @@
+test "a stripe names its weave, repeat and width" {
+  expect parse("satin:8:16") == Stripe { kind: :satin, repeat: 8, width: 16 }
+  expect parse("sateen:5:7") == Stripe { kind: :sateen, repeat: 5, width: 7 }
+  expect parse("twill:3:3") == Stripe { kind: :twill, repeat: 3, width: 3 }
+  expect parse("plain:4") == Stripe { kind: :plain, repeat: 2, width: 4 }
+}
+
+test "each mistake is named" {
+  expect parse(each("", "velvet:5:5", ":5:5")) fails :unknown_weave
+  expect parse(each("satin", "satin:5", "satin:5:5:2", "plain:2:4")) fails :wrong_form
+  expect parse(each("satin::5", "satin:-5:5", "plain:2.5")) fails :not_a_number
+  expect parse("plain:9223372036854775808") fails :too_large
+  expect parse(each("satin:0:5", "twill:1:5")) fails :short_repeat
+  expect parse(each("satin:8:7", "plain:1")) fails :too_narrow
+}
+
+test "no text crashes the parser" (text: Text) {
+  _ = parse(text) catch _ { return }
+}
