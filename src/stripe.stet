@@ -1,6 +1,6 @@
 // A stripe as the designer asks for it, before its step and alignment are chosen.
 import ./steps
-import ./weave { Face, Repeat }
+import ./weave { Face, Repeat, Weave }
 
 pub table Kind | face: Face | is_scattered: Bool {
   satin        | :warp      | true
@@ -44,4 +44,11 @@ fn parse_number(text: Str) -> Int {
 // The steps that this stripe may use, in groups of equal scatter, with the best group first.
 pub fn Stripe.steps_by_rank(self) -> List<List<Size>> {
   if @kind.is_scattered { steps.ranks(@repeat).map(rank => rank.steps) } else { [[1]] }
+}
+
+// A stripe whose step and alignment have been chosen.
+pub data PlacedStripe { stripe: Stripe, step: Size, first_tie: Int }
+
+pub fn PlacedStripe.weave(self) -> Weave {
+  Weave { face: @stripe.kind.face, repeat: @stripe.repeat, step: @step, first_tie: @first_tie }
 }
