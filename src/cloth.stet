@@ -10,7 +10,7 @@ pub type TooLarge {}
 
 // The fewest picks that hold a whole number of every stripe's repeat. It fails if the cloth would
 // have more cells than any memory could hold.
-pub fn pick_count(stripes: [Stripe]) -> Size {
+pub fn common_repeat(stripes: [Stripe]) -> Size {
   var picks = 1, threads = 0
   for stripe in stripes {
     picks = picks.checked_mul(stripe.repeat / picks.gcd(stripe.repeat)) else fail TooLarge {}
@@ -25,7 +25,7 @@ const addressable_bytes = 1 << 48
 
 // Weaves the stripes side by side, from left to right.
 pub fn Cloth.of(stripes: [PlacedStripe]) -> Cloth {
-  picks = pick_count(stripes.map(placed => placed.stripe))
+  picks = common_repeat(stripes.map(placed => placed.stripe))
   threads = stripes.flat_map(placed => weave_threads(placed.weave(), placed.stripe.width, picks))
   Cloth { threads, pick_count: picks }
 }

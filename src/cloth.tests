@@ -1,17 +1,17 @@
 import ./samples { drawn, line, placed, stripes }
 
 test "the cloth is as long as the least common multiple of its repeats" {
-  expect pick_count(stripes("satin:8:8 sateen:8:9")) == 8
-  expect pick_count(stripes("satin:8:8 satin:12:12 plain:2")) == 24
-  expect pick_count(stripes("satin:5:5 satin:7:7")) == 35
+  expect common_repeat(stripes("satin:8:8 sateen:8:9")) == 8
+  expect common_repeat(stripes("satin:8:8 satin:12:12 plain:2")) == 24
+  expect common_repeat(stripes("satin:5:5 satin:7:7")) == 35
 }
 
 test "a cloth too large to count is refused" {
-  expect pick_count(stripes("plain:9223372036854775807 plain:2")) fails TooLarge {}
-  expect pick_count(
+  expect common_repeat(stripes("plain:9223372036854775807 plain:2")) fails TooLarge {}
+  expect common_repeat(
     stripes("satin:4000000007:4000000007 satin:4000000009:4000000009")
   ) fails TooLarge {}
-  expect pick_count(stripes("satin:4000000007:4000000007")) fails TooLarge {}
+  expect common_repeat(stripes("satin:4000000007:4000000007")) fails TooLarge {}
 }
 
 test "each stripe starts its weave at its own first thread" {

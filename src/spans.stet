@@ -1,0 +1,90 @@
+// Measures loose spans, where a yarn stays on one face of the cloth without being tied down.
+import ./cloth { Cloth }
+
+// The side that a yarn is on, when its line of crossings is repeated without end.
+spec fn side(line: [Bool], at: Int) -> Bool { line.size > 0 and at >= 0 and line[at % line.size] }
+
+// Whether the yarn stays on one side for all of `from..to`, which may cross the repeat's edge.
+pub spec fn is_loose(line: [Bool], from: Int, to: Int) -> Bool {
+  every at in from..to { side(line, at) == side(line, from) }
+}
+
+pub spec fn has_span_over(line: [Bool], limit: Int) -> Bool {
+  any from in 0..line.size { is_loose(line, from, from + limit + 1) }
+}
+
+// Whether no thread and no pick has a loose span over the limit.
+pub spec fn keeps_limit(cloth: Cloth, limit: Int) -> Bool {
+  (every thread in cloth.threads { not has_span_over(thread, limit) })
+    and every pick in 0..cloth.pick_count {
+      not has_span_over(cloth.threads.map(thread => thread[pick]), limit)
+    }
+}
+
+// The longest loose span of any thread or pick.
+pub fn longest(cloth: Cloth) -> Int {
+  claim every limit: Int {
+    if limit >= result { keeps_limit(cloth, limit) }
+  }
+
+  var span = 0
+  for at, thread in cloth.threads {
+    invariant every limit: Int {
+      every done in 0..at {
+        if limit >= span { not has_span_over(cloth.threads[done], limit) }
+      }
+    }
+
+    span = max(span, longest_in(thread))
+  }
+
+  for pick in 0..cloth.pick_count {
+    invariant every limit: Int {
+      every thread in cloth.threads {
+        if limit >= span { not has_span_over(thread, limit) }
+      }
+    }
+
+    invariant every limit: Int {
+      every done in 0..pick {
+        if limit >= span {
+          not has_span_over(cloth.threads.map(thread => thread[done]), limit)
+        }
+      }
+    }
+
+    span = max(span, longest_in(cloth.row(pick)))
+  }
+
+  span
+}
+
+fn longest_in(line: [Bool]) -> Int {
+  require line.size > 0
+  claim every limit: Int {
+    if limit >= result { not has_span_over(line, limit) }
+  }
+
+  // Going twice around meets a span that crosses the edge in one piece.
+  var span = 1, start = 0
+  for at in 1..2 * line.size {
+    invariant 0 <= start < at and at - start <= span and is_loose(line, start, at)
+    invariant start == 0 or side(line, start - 1) != side(line, start)
+    invariant every from in 0..at {
+      every to in 0..=at {
+        if is_loose(line, from, to) { to - from <= span }
+      }
+    }
+
+    prove side(line, at) == line[at % line.size] and side(line, start) == line[start % line.size]
+    if line[at % line.size] != line[start % line.size] { start = at }
+    span = max(span, at + 1 - start)
+  }
+
+  if span >= line.size {
+    panic("every stripe ties each of its threads, and every pick")
+  }
+
+  prove every from in 0..line.size { not is_loose(line, from, from + span + 1) }
+  span
+}
