@@ -1,0 +1,42 @@
+// Puts each thread on a lifting shaft.
+import ./cloth { Cloth }
+
+pub data Threading {
+  lifts: List<List<Bool>>,  // For each shaft, whether it rises at each pick.
+  shaft_of: List<Size>,     // For each thread, its shaft.
+}
+
+// Whether each thread is on one shaft, which it shares with just the threads that always rise with
+// it.
+pub spec fn is_threaded_for(threading: Threading, cloth: Cloth) -> Bool {
+  threading.shaft_of.size == cloth.threads.size
+    and (every shaft in threading.shaft_of { shaft < threading.lifts.size })
+    and every a in 0..cloth.threads.size {
+      every b in 0..cloth.threads.size {
+        (threading.shaft_of[a] == threading.shaft_of[b]) == (cloth.threads[a] == cloth.threads[b])
+      }
+    }
+}
+
+// Numbers the shafts in the order that the threads first need them.
+pub fn Threading.of(cloth: Cloth) -> Threading {
+  claim is_threaded_for(result, cloth)
+
+  var lifts = List<List<Bool>>(), shaft_of = List<Size>()
+  for at, thread in cloth.threads {
+    invariant shaft_of.size == at
+    invariant every done in 0..at {
+      shaft_of[done] < lifts.size and lifts[shaft_of[done]] == cloth.threads[done]
+    }
+
+    invariant every a in 0..lifts.size {
+      every b in 0..a { lifts[a] != lifts[b] }
+    }
+
+    shaft = lifts.find(thread) else lifts.size
+    if shaft == lifts.size { lifts.push(thread) }
+    shaft_of.push(shaft)
+  }
+
+  Threading { lifts, shaft_of }
+}
