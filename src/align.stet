@@ -1,0 +1,134 @@
+// Chooses each stripe's step, and how far to slide it lengthwise against its neighbors.
+//
+// The stripes form a ring, as the last one borders the first, and each border depends only on its
+// two stripes. So the best choice is a shortest path once around the ring, which is found exactly
+// by keeping the cheapest route to each placement of each stripe.
+import ./borders
+import ./stripe { PlacedStripe, Stripe }
+
+// A step that a stripe may use. The best rank is 0.
+data Candidate { step: Size, rank: Size }
+
+// The ways to place one stripe. They're numbered by candidate, and then by first tie.
+data Choices { stripe: Stripe, candidates: List<Candidate> }
+
+// A way to carry on into the next stripe within the limit: with that candidate, and a first tie
+// that's `slide` picks further along, give or take any multiple of `period`.
+data Join { candidate: Size, slide: Size, period: Size, span: Int }
+
+// The totals to keep low. Scatter comes first, and then the spans across borders.
+data Cost { ranks: Int = 0, spans: Int = 0 }
+
+Cost is Ordered
+
+// The cheapest way found to a placement, and the placement before it.
+data Route { cost: Cost, previous: Size }
+data Ring { cost: Cost, stripes: List<PlacedStripe> }
+
+// The best arrangement in which no span across a border is over the limit, if there is one.
+pub fn arrange(stripes: [Stripe], max_span: Int) -> List<PlacedStripe>? {
+  require stripes.size > 0
+
+  // The top-ranked steps usually fit. Nothing can beat them then, and they're far fewer to search.
+  ring = best_ring(stripes.map(stripe => Choices.of(stripe).top_ranked()), max_span)
+    else best_ring(stripes.map(stripe => Choices.of(stripe)), max_span)
+  ring?.stripes
+}
+
+fn Choices.of(stripe: Stripe) -> Choices {
+  var candidates = List<Candidate>()
+  for rank, steps in stripe.steps_by_rank() {
+    for step in steps { candidates.push(Candidate { step, rank }) }
+  }
+
+  Choices { stripe, candidates }
+}
+
+fn Choices.top_ranked(self) -> Choices {
+  Choices { ..self, candidates: @candidates.filter(candidate => candidate.rank == 0) }
+}
+
+fn Choices.number(self, candidate: Size, first_tie: Size) -> Size {
+  candidate * @stripe.repeat + first_tie
+}
+
+fn Choices.placed(self, number: Size) -> PlacedStripe {
+  step = @candidates[number / @stripe.repeat].step
+  PlacedStripe { stripe: @stripe, step, first_tie: number % @stripe.repeat }
+}
+
+fn Choices.no_routes(self) -> List<Route?> { List.filled(@candidates.size * @stripe.repeat, none) }
+
+fn best_ring(choices: [Choices], max_span: Int) -> Ring? {
+  // The first stripe comes again at the end, to close the ring.
+  path = choices + [choices[0]]
+  joins = List.filled_by(choices.size, at => allowed_joins(path[at], path[at + 1], max_span))
+
+  // Sliding the whole cloth changes nothing, so the first stripe needs only one first tie.
+  starts = List.filled_by(path[0].candidates.size, candidate => path[0].number(candidate, 0))
+  starts.filter_map(start => ring_from(start, path, joins)).min_by(ring => ring.cost)
+}
+
+// The joins from each of the left stripe's candidates.
+fn allowed_joins(left: Choices, right: Choices, max_span: Int) -> List<List<Join>> {
+  List.filled_by(left.candidates.size, from => {
+    before = left.placed(left.number(from, 0))
+    var joins = List<Join>()
+    for candidate in 0..right.candidates.size {
+      spans = borders.spans_by_slide(before, right.placed(right.number(candidate, 0)))
+      for slide, span in spans {
+        if span <= max_span {
+          joins.push(Join { candidate, slide, period: spans.size, span })
+        }
+      }
+    }
+
+    joins
+  })
+}
+
+// The best ring that starts and ends with this placement of the first stripe.
+fn ring_from(start: Size, path: [Choices], joins: [List<List<Join>>]) -> Ring? {
+  var routes: List<List<Route?>> = [path[0].no_routes()]
+  routes[0][start] = Route { cost: Cost {}, previous: start }
+  for at, border in joins {
+    routes.push(cross_border(routes[at], path[at], border, path[at + 1]))
+  }
+
+  closed = try routes[joins.size][start]
+  var stripes = List<PlacedStripe>(), number = start
+  for at in reverse 0..joins.size {
+    route = routes[at + 1][number] else panic("a route comes from a placement that was reached")
+    number = route.previous
+    stripes.push(path[at].placed(number))
+  }
+
+  Ring { cost: closed.cost, stripes: stripes.reversed() }
+}
+
+// Extends the routes to the left stripe's placements into routes to the right one's.
+fn cross_border(
+  routes: [Route?],
+  left: Choices,
+  border: [List<Join>],
+  right: Choices,
+) -> List<Route?> {
+  var extended = right.no_routes()
+  for candidate, joins in border {
+    for tie in 0..left.stripe.repeat {
+      previous = left.number(candidate, tie)
+      route = routes[previous] else continue
+      for join in joins {
+        rank = right.candidates[join.candidate].rank
+        cost = Cost { ranks: route.cost.ranks + rank, spans: route.cost.spans + join.span }
+        for next_tie in (tie + join.slide) % join.period..right.stripe.repeat by join.period {
+          edit best = extended[right.number(join.candidate, next_tie)]
+          if best is some(known) and known.cost <= cost { continue }
+          best = Route { cost, previous }
+        }
+      }
+    }
+  }
+
+  extended
+}

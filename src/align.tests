@@ -1,0 +1,25 @@
+import ./samples { placed, stripes }
+
+test "a lone satin takes its best step" {
+  expect arrange(stripes("satin:13:26"), 12) == [placed("satin:13:26", 5)]
+}
+
+test "a sateen mirrors the satin beside it, which cuts both borders cleanly" {
+  expect arrange(stripes("satin:8:8 sateen:8:8"), 7)
+    == [placed("satin:8:8", 3), placed("sateen:8:8", 5, first_tie: 5)]
+}
+
+test "a satin carries on from where its neighbor stopped" {
+  expect arrange(stripes("satin:5:7 satin:5:8"), 4)
+    == [placed("satin:5:7", 2), placed("satin:5:8", 2, first_tie: 4)]
+}
+
+test "the last stripe has to meet the first" {
+  expect arrange(stripes("satin:5:7 satin:5:7"), 4) is none
+  expect arrange(stripes("satin:5:6"), 4) is none
+}
+
+test "a span of exactly the limit may cross a border" {
+  expect arrange(stripes("satin:5:5 satin:8:8"), 10) is none
+  expect arrange(stripes("satin:5:5 satin:8:8"), 11) is not none
+}
