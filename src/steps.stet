@@ -17,6 +17,17 @@ spec fn is_satin_step(repeat: Int, step: Int) -> Bool {
   1 < step < repeat - 1 and step.gcd(repeat) == 1
 }
 
+// This is quick even for a repeat that would take long to rank.
+pub fn has_satin(repeat: Repeat) -> Bool {
+  claim result == any step in 0..repeat { is_satin_step(repeat, step) }
+
+  for step in 2..repeat - 1 {
+    if step.gcd(repeat) == 1 { return true }
+  }
+
+  false
+}
+
 fn satin_steps(repeat: Repeat) -> List<Size> {
   claim every step: Size { is_satin_step(repeat, step) == result.has(step) }
   claim every at in 1..result.size {
