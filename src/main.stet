@@ -2,20 +2,28 @@
 import cli
 import io
 import system
+import ./cloth { TooLarge }
+import ./design { Design, Limits, Rejection }
 import ./report
 import ./stripe { Stripe }
 
 // Finds the steps that scatter a satin's binding points, and fits stripes together on one loom.
 data Options {
+  // how many shafts the loom has
+  shafts: Positive,
+  // the most yarns that a loose span may pass over or under
+  max_span: Positive,
   // satin:REPEAT:THREADS, or the same with sateen or twill, or plain:THREADS
   stripes: Operands,
 }
 
 Options is cli.Cli { stripes as "STRIPE" }
 
+type Positive = Int where it >= 1, "has to be at least 1"
 type Operands = List<Text> where it.size > 0
 type BadStripe { number: Int, mistake: stripe.Mistake }
 
+const rejected: u8 = 1
 const bad_usage: u8 = 2
 
 fn parse_stripes(operands: [Text]) -> List<Stripe> {
@@ -38,6 +46,14 @@ fn main() -> u8 {
     return report_error(bad_usage, "stripe {e.number}: {e.mistake.message}")
   }
 
-  Console.print(report.rankings(stripes).trim_end())
+  limits = Limits { shafts: options.shafts, max_span: options.max_span }
+  design = Design.solve(stripes, limits) catch e {
+    return match e {
+      Rejection(why) => report_error(rejected, "rejected: {report.reason(why, limits)}")
+      TooLarge(_) => report_error(bad_usage, "the cloth's grid is too large to hold in memory")
+    }
+  }
+
+  Console.print(report.draft(design))
   0
 }

@@ -3,6 +3,52 @@ import server/scenarios { CommandResult, run_command }
 
 fn with_tool(scene: fn()) { scenarios.run(main, autostart: false, scene) }
 
+test "a draft has the steps, the stripes, the cloth and the shafts" with scenarios {
+  expected = """
+    Steps, best scatter first
+    repeat  rank  nearest ties  steps
+         5     1          2.24  2 3
+
+    Stripes
+    stripe  threads  weave   repeat  step  rank  first tie
+         1  1-10     satin        5     2     1  pick 1
+         2  11-15    sateen       5     3     1  pick 4
+
+    Cloth, 15 threads by 5 picks (# thread up, . thread down, | stripe border)
+    |. # # # # . # # # #|. . . . #|
+    |# # # . # # # # . #|. # . . .|
+    |# . # # # # . # # #|. . . # .|
+    |# # # # . # # # # .|# . . . .|
+    |# # . # # # # . # #|. . # . .|
+
+    Shafts
+    shaft  threads
+        1  1 6
+        2  2 7
+        3  3 8
+        4  4 9
+        5  5 10
+        6  11
+        7  12
+        8  13
+        9  14
+       10  15
+
+    Uses 10 of 12 shafts. The longest loose span is 4, and the limit is 5.
+
+    """
+  with_tool(() => {
+    expect run_command("--shafts 12 --max-span 5 satin:5:10 sateen:5:5")
+      == CommandResult { stdout: expected }
+  })
+}
+
+test "a cloth with no satin has no steps to rank" with scenarios {
+  with_tool(() => {
+    expect run_command("--shafts 2 --max-span 1 plain:2").stdout.starts_with("Stripes\n")
+  })
+}
+
 test "each satin repeat is ranked once" with scenarios {
   expected = """
     Steps, best scatter first
@@ -13,18 +59,50 @@ test "each satin repeat is ranked once" with scenarios {
 
     """
   with_tool(() => {
-    expect run_command("satin:16:16 plain:2 sateen:16:16 satin:5:5").stdout.starts_with(expected)
+    expect run_command(
+      "--shafts 40 --max-span 20 satin:16:16 plain:2 sateen:16:16 satin:5:5"
+    ).stdout.starts_with(expected)
+  })
+}
+
+fn rejection(reason: Str) -> CommandResult {
+  CommandResult { exit_code: 1, stderr: "satin: rejected: {reason}\n" }
+}
+
+test "a rejected design prints only its reason, and exits with 1" with scenarios {
+  with_tool(() => {
+    expect run_command("--shafts 8 --max-span 7 satin:6:6")
+      == rejection("stripe 1: no step makes a satin with a repeat of 6; use 5, or 7 or more")
+    expect run_command("--shafts 8 --max-span 8 satin:8:8 plain:2")
+      == rejection("these stripes need 10 shafts, and the loom has 8")
+    expect run_command("--shafts 10 --max-span 6 plain:2 satin:8:8")
+      == rejection("stripe 2 has loose spans of 7, and the limit is 6")
+    expect run_command("--shafts 16 --max-span 7 satin:5:5 satin:8:8") == rejection(
+      "at best, a loose span of 11 runs from stripe 1 into stripe 2, and the limit is 7"
+    )
+    expect run_command("--shafts 2 --max-span 1 plain:3") == rejection(
+      "at best, a loose span of 2 runs from stripe 1 across the repeat's edge "
+        + "into stripe 1, and the limit is 1"
+    )
   })
 }
 
 test "a mistake on the command line exits with 2" with scenarios {
   with_tool(() => {
-    expect run_command("plain:2 satin:8:7") == CommandResult {
+    expect run_command("--shafts 10 --max-span 8 plain:2 satin:8:7") == CommandResult {
       exit_code: 2,
       stderr: "satin: stripe 2: a stripe needs at least as many threads as its repeat\n",
     }
 
+    expect run_command("--shafts 2 --max-span 1 plain:9223372036854775807") == CommandResult {
+      exit_code: 2,
+      stderr: "satin: the cloth's grid is too large to hold in memory\n",
+    }
+
     expect run_command("").exit_code == 2
+    expect run_command("--shafts 2 --max-span 1").exit_code == 2
+    expect run_command("--shafts 0 --max-span 1 plain:2").exit_code == 2
+    expect run_command("--shafts 2 --max-span 0 plain:2").exit_code == 2
   })
 }
 

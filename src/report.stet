@@ -1,22 +1,112 @@
-// Words the results for the designer.
+// Words the results for the designer, who counts stripes, threads, picks and shafts from 1.
 import unicode
+import ./design { Design, Limits, Rejection }
 import ./steps
-import ./stripe { Stripe }
+import ./stripe { PlacedStripe }
+import ./threading { Threading }
+
+// The steps, the stripes, the cloth grid and the shafts.
+pub fn draft(design: Design) -> Text {
+  var sections = List<Text>()
+  if rankings(design.stripes) is some(section) { sections.push(section) }
+  sections.append([
+    stripe_table(design.stripes),
+    grid(design),
+    shaft_table(design.threading),
+    summary(design),
+  ])
+  sections.join("\n")
+}
 
 // Ranks the steps of each satin repeat, once however many stripes have it.
-pub fn rankings(stripes: [Stripe]) -> Text {
-  repeats = Set.of(stripes.filter(stripe => stripe.kind.is_scattered).map(stripe => stripe.repeat))
+fn rankings(stripes: [PlacedStripe]) -> Text? {
+  satins = stripes.filter(placed => placed.stripe.kind.is_scattered)
+  if satins.is_empty() { return none }
+
   var rows: List<List<Text>> = [["repeat", "rank", "nearest ties", "steps"]]
-  for repeat in repeats {
+  for repeat in Set.of(satins.map(placed => placed.stripe.repeat)) {
     for at, rank in steps.ranks(repeat) {
-      rows.push([
-        "{repeat}",
-        "{at + 1}",
-        F64(rank.scatter).sqrt().to_fixed(2),
-        rank.steps.map(step => "{step}").join(" "),
-      ])
+      distance = F64(rank.scatter).sqrt()
+      rows.push(["{repeat}", "{at + 1}", distance.to_fixed(2), spaced(rank.steps)])
     }
   }
 
   "Steps, best scatter first\n" + unicode.format_table(rows, [:right, :right, :right])
+}
+
+fn stripe_table(stripes: [PlacedStripe]) -> Text {
+  var rows: List<List<Text>> = [
+    ["stripe", "threads", "weave", "repeat", "step", "rank", "first tie"],
+  ]
+  var threads_before = 0
+  for at, placed in stripes {
+    stripe = placed.stripe
+    rank = stripe.steps_by_rank().find_where(equals => equals.has(placed.step))
+      else panic("a stripe uses one of its own steps")
+    rows.push([
+      "{at + 1}",
+      "{threads_before + 1}-{threads_before + stripe.width}",
+      stripe.kind.name,
+      "{stripe.repeat}",
+      "{placed.step}",
+      if stripe.kind.is_scattered { "{rank + 1}" } else { "-" },
+      "pick {placed.first_tie + 1}",
+    ])
+    threads_before += stripe.width
+  }
+
+  "Stripes\n" + unicode.format_table(rows, [:right, :left, :left, :right, :right, :right])
+}
+
+// A cell is two columns wide, so that it's about square in a terminal and the scatter looks true.
+fn grid(design: Design) -> Text {
+  cloth = design.cloth
+  var text = "Cloth, {cloth.threads.size} threads by {cloth.pick_count} picks"
+  text.add(" (# thread up, . thread down, | stripe border)\n")
+  for pick in 0..cloth.pick_count {
+    var thread = 0
+    for placed in design.stripes {
+      for inside in 0..placed.stripe.width {
+        text.push(if inside == 0 { '|' } else { ' ' })
+        text.push(if cloth.threads[thread][pick] { '#' } else { '.' })
+        thread += 1
+      }
+    }
+
+    text.add("|\n")
+  }
+
+  text
+}
+
+fn shaft_table(threading: Threading) -> Text {
+  var threads_by_shaft = List.filled(threading.lifts.size, List<Size>())
+  for thread, shaft in threading.shaft_of { threads_by_shaft[shaft].push(thread + 1) }
+
+  var rows: List<List<Text>> = [["shaft", "threads"]]
+  for shaft, threads in threads_by_shaft { rows.push(["{shaft + 1}", spaced(threads)]) }
+  "Shafts\n" + unicode.format_table(rows, [:right])
+}
+
+fn summary(design: Design) -> Text {
+  "Uses {design.threading.lifts.size} of {design.limits.shafts} shafts. "
+    + "The longest loose span is {design.longest_span}, and the limit is {design.limits.max_span}."
+}
+
+fn spaced(numbers: [Size]) -> Text { numbers.map(number => "{number}").join(" ") }
+
+pub fn reason(rejection: Rejection, limits: Limits) -> Text {
+  match rejection {
+    :no_satin_step(at, repeat) =>
+      "stripe {at + 1}: no step makes a satin with a repeat of {repeat}; use 5, or 7 or more"
+    :too_few_shafts(needed) =>
+      "these stripes need {needed} shafts, and the loom has {limits.shafts}"
+    :span_in_stripe(at, span) =>
+      "stripe {at + 1} has loose spans of {span}, and the limit is {limits.max_span}"
+    :span_across_border(left, right, span) => {
+      edge = if right <= left { " across the repeat's edge" } else { "" }
+      "at best, a loose span of {span} runs from stripe {left + 1}{edge} into stripe {right + 1}, "
+        + "and the limit is {limits.max_span}"
+    }
+  }
 }

@@ -18,8 +18,14 @@ expect_text() {
   grep -qF -- "$2" "$1" || { echo "expected '$2' in $1, but got: $(cat "$1")"; exit 1; }
 }
 
-expect_exit 0 "$PROGRAM" satin:8:8
+expect_exit 0 "$PROGRAM" --shafts 16 --max-span 7 satin:8:16 sateen:8:8
 expect_text out '2.83  3 5'
+expect_text out 'Uses 16 of 16 shafts.'
 
-expect_exit 2 "$PROGRAM" velvet:8:8
+# Four plain threads can cut the satin's longest span on both sides, and three can't.
+expect_exit 0 "$PROGRAM" --shafts 16 --max-span 7 satin:8:16 plain:4
+expect_exit 1 "$PROGRAM" --shafts 16 --max-span 7 satin:8:16 plain:3
+expect_text err 'a loose span of 8'
+
+expect_exit 2 "$PROGRAM" --shafts 16 --max-span 7 velvet:8:8
 expect_text err 'stripe 1: the weave has to be'
