@@ -1,3 +1,4 @@
+import ./model { Band }
 import ./samples
 
 fn solved(text: Str, shafts: Int, max_span: Int) -> Design {
@@ -34,4 +35,105 @@ test "a rejection at a border gives the least limit that would do" {
 
 test "the repeat's edge is a border too" {
   expect solved("satin:5:5 plain:2 satin:8:8", 99, 10) fails Rejection.span_across_border(2, 0, 11)
+}
+
+// Compares the solver with the model at every span limit that could make a difference.
+fn check_against_model(bands: [Band]) {
+  text = bands
+    .map(band => if band.weave == "plain" {
+      "plain:{band.width}"
+    } else {
+      "{band.weave}:{band.repeat}:{band.width}"
+    })
+    .join(" ")
+  weavings = model.all_weavings(bands)
+  scores = weavings.map(weaving => Score {
+    span: weaving.longest_span(),
+    cost: (weaving.ranks, weaving.border_spans(bands).sum()),
+  })
+
+  lengths = scores.map(score => score.span).sorted()
+  least = lengths[0]
+  shafts = weavings.map(weaving => weaving.shaft_count()).sorted()[0]
+
+  expect solved(text, shafts - 1, least) fails Rejection.too_few_shafts(_)
+  for limit in 1..least {
+    _ = solved(text, shafts, limit) catch Rejection(why) {
+      expect why is :span_in_stripe(_, _)
+        or (why is :span_across_border(_, _, span) and span == least)
+      continue
+    }
+
+    panic("a limit of {limit} should have been rejected")
+  }
+
+  for limit in least..=lengths[lengths.size - 1] {
+    found = solved(text, shafts, limit)
+    choices = found.stripes.map(placed => (Int(placed.step), placed.first_tie))
+    at = weavings.find_where(weaving => weaving.choices == choices)
+      else panic("the model has no such weaving")
+    expect found.cloth.threads == weavings[at].threads
+    expect found.longest_span == scores[at].span and scores[at].span <= limit
+    expect found.threading.lifts.size == shafts
+    expect scores.all(other => other.span > limit or other.cost >= scores[at].cost)
+  }
+}
+
+data Score { span: Int, cost: (Int, Int) }
+
+table SmallWeave | weave: Str | repeat: Size {
+  plain          | "plain"    | 2
+  twill_3        | "twill"    | 3
+  twill_4        | "twill"    | 4
+  twill_6        | "twill"    | 6
+  satin_5        | "satin"    | 5
+  sateen_5       | "sateen"   | 5
+  satin_8        | "satin"    | 8
+  sateen_8       | "sateen"   | 8
+}
+
+type ExtraThreads = Int where 0 <= it <= 8
+data SmallBand { kind: SmallWeave, extra: ExtraThreads }
+
+fn SmallBand.band(self) -> Band {
+  Band { weave: @kind.weave, repeat: @kind.repeat, width: @kind.repeat + @extra }
+}
+
+fn band(weave: Str, repeat: Size, width: Size) -> Band { Band { weave, repeat, width } }
+
+test "any two small stripes match the model" (left: SmallBand, right: SmallBand) {
+  set_time_limit(120s)
+  check_against_model([left.band(), right.band()])
+}
+
+test "longer rings match the model" {
+  set_time_limit(120s)
+  extra = each(0..4)
+  check_against_model([band("satin", 5, 5 + extra), band("sateen", 5, 6), band("satin", 5, 7)])
+  check_against_model([band("twill", 6, 7), band("sateen", 8, 8 + extra), band("twill", 4, 5)])
+  check_against_model([
+    band("plain", 2, 3),
+    band("satin", 8, 9),
+    band("twill", 4, 4 + extra),
+    band("sateen", 8, 8),
+  ])
+}
+
+test "repeats with several ranks match the model" {
+  set_time_limit(120s)
+  repeat = each(11, 13, 16)
+  satin = band("satin", repeat, repeat + each(0..11))
+  check_against_model([satin])
+  check_against_model([band("twill", 4, 5), satin])
+}
+
+test "two stripes that each have several ranks match the model" {
+  set_time_limit(120s)
+  check_against_model([band("satin", 11, each(12, 14)), band("satin", 11, 13)])
+}
+
+test "a lower-ranked step is used only where it saves the design" {
+  expect solved("satin:11:11 twill:11:11", 11, 15).stripes[0].step == 2
+  expect solved("satin:11:11 twill:11:11", 11, 20).stripes[0].step is 3 | 4 | 7 | 8
+  check_against_model([band("satin", 11, each(11, 12, 16)), band("twill", 11, 11)])
 }
