@@ -1,6 +1,8 @@
 // One repeat of the whole cloth. Copies of it join up on all four sides.
 import ./stripe { PlacedStripe, Stripe }
-import ./weave { Weave }
+import ./weave { Weave, is_binding_point }
+
+const addressable_bytes = 1 << 48
 
 // `threads[x][y]` is true if thread x is raised over pick y.
 pub data Cloth { threads: List<List<Bool>>, pick_count: Size }
@@ -21,8 +23,6 @@ pub fn common_repeat(stripes: [Stripe]) -> Size {
   picks
 }
 
-const addressable_bytes = 1 << 48
-
 // Weaves the stripes side by side, from left to right.
 pub fn Cloth.of(stripes: [PlacedStripe]) -> Cloth {
   picks = common_repeat(stripes.map(placed => placed.stripe))
@@ -31,6 +31,13 @@ pub fn Cloth.of(stripes: [PlacedStripe]) -> Cloth {
 }
 
 fn weave_threads(weave: Weave, width: Size, picks: Size) -> List<List<Bool>> {
+  claim result.size == width and every thread in result { thread.size == picks }
+  claim every x in 0..width {
+    every y in 0..picks {
+      result[x][y] == (is_binding_point(weave, x, y) == (weave.face == :weft))
+    }
+  }
+
   List.filled_by(width, thread => List.filled_by(picks, pick => weave.is_raised(thread, pick)))
 }
 
