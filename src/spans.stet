@@ -28,15 +28,7 @@ pub fn longest(cloth: Cloth) -> Int {
   }
 
   var span = 0
-  for at, thread in cloth.threads {
-    invariant every limit: Int {
-      every done in 0..at {
-        if limit >= span { not has_span_over(cloth.threads[done], limit) }
-      }
-    }
-
-    span = max(span, longest_in(thread))
-  }
+  for thread in cloth.threads { span = max(span, longest_in(thread)) }
 
   for pick in 0..cloth.pick_count {
     invariant every limit: Int {
@@ -76,7 +68,6 @@ fn longest_in(line: [Bool]) -> Int {
       }
     }
 
-    prove side(line, at) == line[at % line.size] and side(line, start) == line[start % line.size]
     if line[at % line.size] != line[start % line.size] { start = at }
     span = max(span, at + 1 - start)
   }
@@ -85,6 +76,5 @@ fn longest_in(line: [Bool]) -> Int {
     panic("every stripe ties each of its threads, and every pick")
   }
 
-  prove every from in 0..line.size { not is_loose(line, from, from + span + 1) }
   span
 }

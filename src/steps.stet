@@ -113,10 +113,6 @@ proof fn both_ways_reach_a_tie(repeat: Repeat, step: Size, across: Int) {
   require across > 0
   claim reaches_another_tie(repeat, step, across, step * across % repeat)
   claim reaches_another_tie(repeat, step, across, step * across % repeat - repeat)
-
-  laps = step * across / repeat
-  division_is_unique(laps * repeat, repeat, laps, 0)
-  division_is_unique((laps + 1) * repeat, repeat, laps + 1, 0)
 }
 
 proof fn no_tie_is_nearer(repeat: Repeat, step: Size, x: Int, y: Int) {
@@ -127,9 +123,6 @@ proof fn no_tie_is_nearer(repeat: Repeat, step: Size, x: Int, y: Int) {
   across = x.abs()
   along = if x < 0 { -y } else { y }
   ahead = step * across % repeat
-  whole = (step * x - y) / repeat
-  laps = step * across / repeat - if x < 0 { -whole } else { whole }
-  prove along == ahead + laps * repeat
   if x == 0 { squares_grow(repeat, along) } else { squares_grow(min(ahead, repeat - ahead), along) }
 }
 

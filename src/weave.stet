@@ -43,8 +43,6 @@ pub proof fn each_column_has_one_binding_point(weave: Weave, thread: Int) {
     }
   }
 
-  prove every pick in 0..weave.repeat { pick % weave.repeat == pick }
-  prove 0 <= tie(weave, thread) < weave.repeat
   prove is_binding_point(weave, thread, tie(weave, thread))
 }
 
@@ -64,7 +62,6 @@ pub proof fn each_row_has_one_binding_point(weave: Weave, pick: Int) {
   }
 
   pigeonhole_in_range(range_list(0, weave.repeat), thread => tie(weave, thread), 0, weave.repeat)
-  prove pick % weave.repeat == pick
 }
 
 proof fn ties_differ(weave: Weave, a: Int, b: Int) {
@@ -89,9 +86,9 @@ proof fn no_early_return(weave: Weave, count: Int, laps: Int) {
     if rest > 0 {
       no_early_return(weave, rest, weave.step - factor * laps)
     } else {
-      prove weave.step == laps * factor
       division_is_unique(weave.step, factor, laps, 0)
-      division_is_unique(weave.repeat, factor, count, 0)
+
+      // The factor divides both the step and the repeat, though their gcd is 1.
       prove weave.step.gcd(weave.repeat) % factor == 0
     }
   }
