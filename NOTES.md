@@ -13,3 +13,12 @@
 4. Each thread is on one shaft, and threads share a shaft only when they always rise together.
 5. My design never needs more shafts than my loom has.
 6. My design is rejected only if no choice of steps and alignment would fit.
+
+## Other rules
+- A span's length is the number of yarns that it passes over or under, so a satin of 8 has spans of 7. A span of exactly the limit is allowed.
+- Distances take threads and picks to be equally spaced.
+- The grid has as many picks as the least common multiple of the repeats, and the first stripe's first thread is tied at pick 1.
+- Steps of equal scatter share a rank, and are listed from the smallest. The same command always gives the same design.
+- Shafts are numbered in the order that the threads first need them.
+- A rejection names only the first fault found: a stripe's own weave, then the shafts, then the borders. One for a border gives the least limit that would be accepted.
+- A grid of more than 2^48 cells, which no memory could hold, is refused with exit code 2.
