@@ -18,7 +18,7 @@ pub type Design {
 }
   claim spans.keeps_limit(@cloth, @limits.max_span)
   claim is_threaded_for(@threading, @cloth)
-  claim every shaft in @threading.shaft_of { shaft < @limits.shafts }
+  claim @threading.lifts.size <= @limits.shafts
 
 // Stripes are given by their positions, from 0.
 pub type Rejection =

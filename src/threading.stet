@@ -7,10 +7,12 @@ pub data Threading {
 }
 
 // Whether each thread is on one shaft, which it shares with just the threads that always rise with
-// it.
+// it, and whether the shafts' lifts weave the cloth with none of them idle.
 pub spec fn is_threaded_for(threading: Threading, cloth: Cloth) -> Bool {
   threading.shaft_of.size == cloth.threads.size
     and (every shaft in threading.shaft_of { shaft < threading.lifts.size })
+    and (every at, shaft in threading.shaft_of { threading.lifts[shaft] == cloth.threads[at] })
+    and (every shaft in 0..threading.lifts.size { threading.shaft_of.has(shaft) })
     and every a in 0..cloth.threads.size {
       every b in 0..cloth.threads.size {
         (threading.shaft_of[a] == threading.shaft_of[b]) == (cloth.threads[a] == cloth.threads[b])
@@ -25,6 +27,7 @@ pub fn Threading.of(cloth: Cloth) -> Threading {
   var lifts = List<List<Bool>>(), shaft_of = List<Size>()
   for at, thread in cloth.threads {
     invariant shaft_of.size == at
+    invariant every used in 0..lifts.size { shaft_of.has(used) }
     invariant every done in 0..at {
       shaft_of[done] < lifts.size and lifts[shaft_of[done]] == cloth.threads[done]
     }
