@@ -17,6 +17,7 @@ pub type Design {
   pub readonly longest_span: Int,
 }
   claim spans.keeps_limit(@cloth, @limits.max_span)
+  claim spans.is_longest(@cloth, @longest_span)
   claim is_threaded_for(@threading, @cloth)
   claim @threading.lifts.size <= @limits.shafts
 

@@ -21,16 +21,28 @@ pub spec fn keeps_limit(cloth: Cloth, limit: Int) -> Bool {
     }
 }
 
+// Whether some thread or pick has a loose span this long, and none has a longer one.
+pub spec fn is_longest(cloth: Cloth, span: Int) -> Bool {
+  keeps_limit(cloth, span) and not keeps_limit(cloth, span - 1)
+}
+
 // The longest loose span of any thread or pick.
 pub fn longest(cloth: Cloth) -> Int {
   claim every limit: Int {
     if limit >= result { keeps_limit(cloth, limit) }
   }
 
+  claim if cloth.pick_count > 0 { is_longest(cloth, result) }
+
   var span = 0
-  for thread in cloth.threads { span = max(span, longest_in(thread)) }
+  for thread in cloth.threads {
+    invariant span == 0 or not keeps_limit(cloth, span - 1)
+
+    span = max(span, longest_in(thread))
+  }
 
   for pick in 0..cloth.pick_count {
+    invariant (span == 0 and pick == 0) or not keeps_limit(cloth, span - 1)
     invariant every limit: Int {
       every thread in cloth.threads {
         if limit >= span { not has_span_over(thread, limit) }
@@ -53,6 +65,7 @@ pub fn longest(cloth: Cloth) -> Int {
 
 fn longest_in(line: [Bool]) -> Int {
   require line.size > 0
+  claim result > 0 and has_span_over(line, result - 1)
   claim every limit: Int {
     if limit >= result { not has_span_over(line, limit) }
   }
@@ -61,6 +74,7 @@ fn longest_in(line: [Bool]) -> Int {
   var span = 1, start = 0
   for at in 1..2 * line.size {
     invariant 0 <= start < at and at - start <= span and is_loose(line, start, at)
+    invariant has_span_over(line, span - 1)
     invariant start == 0 or side(line, start - 1) != side(line, start)
     invariant every from in 0..at {
       every to in 0..=at {
@@ -69,6 +83,7 @@ fn longest_in(line: [Bool]) -> Int {
     }
 
     if line[at % line.size] != line[start % line.size] { start = at }
+    proof span_starts_in_first_repeat(line, start, at + 1)
     span = max(span, at + 1 - start)
   }
 
@@ -77,4 +92,18 @@ fn longest_in(line: [Bool]) -> Int {
   }
 
   span
+}
+
+// A span anywhere along the endless line has a copy that starts in its first repeat.
+proof fn span_starts_in_first_repeat(line: [Bool], from: Int, to: Int) {
+  require 0 <= from < 2 * line.size, is_loose(line, from, to)
+  claim has_span_over(line, to - from - 1)
+
+  if from >= line.size {
+    prove every at in from - line.size..to - line.size {
+      side(line, at) == side(line, at + line.size)
+    }
+
+    prove is_loose(line, from - line.size, to - line.size)
+  }
 }
