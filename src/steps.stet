@@ -1,4 +1,6 @@
 // Finds the steps that make a satin, and ranks them by how well they scatter its binding points.
+part proofs/steps
+
 import ./weave { Repeat }
 
 // Steps that scatter equally well.
@@ -6,15 +8,50 @@ pub data Rank { scatter: Int, steps: List<Size> }
 
 // Lists the best rank first. It's empty for a repeat of 2, 3, 4 or 6.
 pub fn ranks(repeat: Repeat) -> List<Rank> {
+  // Every satin step is listed, and nothing else.
+  claim every step: Size {
+    is_satin_step(repeat, step) == any rank in result { rank.steps.has(step) }
+  }
+
+  // A rank's scatter is the true one of each of its steps, and beats that of every later rank.
+  claim every rank in result {
+    every step in rank.steps { is_scatter_of(repeat, step, rank.scatter) }
+  }
+
+  claim every later in 0..result.size {
+    every at in 0..later { result[at].scatter > result[later].scatter }
+  }
+
+  // No rank is empty, or has a step twice.
+  claim every rank in result { rank.steps.size > 0 and is_rising(rank.steps) }
+
   steps = satin_steps(repeat)
+  proof runs_of_sorted(steps, step => scatter(repeat, step))
   steps
     .chunks_by(step => scatter(repeat, step))
     .map(equals => Rank { scatter: scatter(repeat, equals[0]), steps: equals })
 }
 
 // A step of 1, forward or back, lines the ties up side by side, which makes a twill.
-spec fn is_satin_step(repeat: Int, step: Int) -> Bool {
+pub spec fn is_satin_step(repeat: Int, step: Int) -> Bool {
   1 < step < repeat - 1 and step.gcd(repeat) == 1
+}
+
+spec fn is_rising(steps: [Size]) -> Bool {
+  every later in 0..steps.size {
+    every at in 0..later { steps[at] < steps[later] }
+  }
+}
+
+// Whether the highest scores come first, and steps that tie are listed once each, from the
+// smallest.
+spec fn is_best_first(steps: [Size], score: fn(Size) -> Int) -> Bool {
+  every later in 0..steps.size {
+    every at in 0..later {
+      score(steps[at]) > score(steps[later])
+        or (score(steps[at]) == score(steps[later]) and steps[at] < steps[later])
+    }
+  }
 }
 
 // This is quick even for a repeat that would take long to rank.
@@ -30,12 +67,11 @@ pub fn has_satin(repeat: Repeat) -> Bool {
 
 fn satin_steps(repeat: Repeat) -> List<Size> {
   claim every step: Size { is_satin_step(repeat, step) == result.has(step) }
-  claim every at in 1..result.size {
-    scatter(repeat, result[at - 1]) >= scatter(repeat, result[at])
-  }
+  claim is_best_first(result, step => scatter(repeat, step))
 
   var steps = List<Size>()
   for step in 2..repeat - 1 {
+    invariant is_rising(steps)
     invariant every other: Size {
       (other < step and is_satin_step(repeat, other)) == steps.has(other)
     }
@@ -53,19 +89,24 @@ spec fn reaches_another_tie(repeat: Int, step: Int, across: Int, along: Int) -> 
 
 spec fn squared_length(across: Int, along: Int) -> Int { across * across + along * along }
 
+// Whether this is the square of the shortest distance between two binding points.
+spec fn is_scatter_of(repeat: Int, step: Int, square: Int) -> Bool {
+  opaque
+  (every x: Int {
+    every y: Int {
+      if reaches_another_tie(repeat, step, x, y) { square <= squared_length(x, y) }
+    }
+  })
+    and any x: Int {
+      any y: Int {
+        reaches_another_tie(repeat, step, x, y) and square == squared_length(x, y)
+      }
+    }
+}
+
 // The square of the shortest distance between two binding points. A square compares exactly.
 fn scatter(repeat: Repeat, step: Size) -> Int {
-  claim every x: Int {
-    every y: Int {
-      if reaches_another_tie(repeat, step, x, y) { result <= squared_length(x, y) }
-    }
-  }
-
-  claim any x: Int {
-    any y: Int {
-      reaches_another_tie(repeat, step, x, y) and result == squared_length(x, y)
-    }
-  }
+  claim is_scatter_of(repeat, step, result)
 
   var nearest = repeat * repeat  // The same thread's next tie.
   spec var nearest_x = 0
@@ -101,32 +142,4 @@ fn scatter(repeat: Repeat, step: Size) -> Int {
   }
 
   nearest
-}
-
-// The squared distance from a tie to the nearest one on a thread that's this far across.
-spec fn nearest_on_thread(repeat: Repeat, step: Int, across: Int) -> Int {
-  ahead = step * across % repeat
-  squared_length(across, if ahead <= repeat - ahead { ahead } else { ahead - repeat })
-}
-
-proof fn both_ways_reach_a_tie(repeat: Repeat, step: Size, across: Int) {
-  require across > 0
-  claim reaches_another_tie(repeat, step, across, step * across % repeat)
-  claim reaches_another_tie(repeat, step, across, step * across % repeat - repeat)
-}
-
-proof fn no_tie_is_nearer(repeat: Repeat, step: Size, x: Int, y: Int) {
-  require reaches_another_tie(repeat, step, x, y)
-  claim squared_length(x, y)
-    >= if x == 0 { repeat * repeat } else { nearest_on_thread(repeat, step, x.abs()) }
-
-  across = x.abs()
-  along = if x < 0 { -y } else { y }
-  ahead = step * across % repeat
-  if x == 0 { squares_grow(repeat, along) } else { squares_grow(min(ahead, repeat - ahead), along) }
-}
-
-proof fn squares_grow(small: Int, large: Int) {
-  require 0 <= small <= large.abs()
-  claim small * small <= large * large
 }

@@ -1,5 +1,6 @@
 #!/usr/bin/env python3
 """Checks the spec's rules on what the built program prints, for random and for large designs."""
+import functools
 import math
 import os
 import random
@@ -22,6 +23,31 @@ def longest_span(yarn):
     return max(len(span) for span in re.findall(r"#+|\.+", yarn * 2))
 
 
+@functools.cache
+def true_ranking(repeat):
+    """The rows of a repeat's ranking, from the distances between ties that are laid out in full."""
+    steps_by_square = {}
+    for step in range(2, repeat - 1):
+        ties = [step * thread % repeat for thread in range(repeat)]
+        if len(set(ties)) == repeat:
+            points = [(x, tie + lap) for x, tie in enumerate(ties) for lap in (-repeat, 0)]
+            square = min(x * x + y * y for x, y in points if (x, y) != (0, 0))
+            steps_by_square.setdefault(square, []).append(str(step))
+    return [
+        [str(repeat), str(rank), f"{math.sqrt(square):.2f}", *steps_by_square[square]]
+        for rank, square in enumerate(sorted(steps_by_square, reverse=True), start=1)
+    ]
+
+
+def check_ranking(draft, stripes):
+    repeats = dict.fromkeys(repeat for kind, repeat, _ in stripes if kind in ("satin", "sateen"))
+    if not repeats:
+        assert "Steps" not in draft
+        return
+    printed = [row.split() for row in section(draft, "Steps")[1:]]
+    assert printed == [row for repeat in repeats for row in true_ranking(repeat)]
+
+
 def check_stripes(draft, stripes, threads):
     """Each stripe is woven as its line in the table says, and has the rank of its step."""
     lines = section(draft, "Stripes")[1:]
@@ -39,6 +65,8 @@ def check_stripes(draft, stripes, threads):
         if kind in ("satin", "sateen"):
             ranks = [row.split() for row in section(draft, "Steps")[1:]]
             assert [row[1] for row in ranks if row[0] == size and step in row[3:]] == [rank]
+        else:
+            assert (step, rank) == ("1", "-")
         start += width
     assert start == len(threads)
 
@@ -49,6 +77,7 @@ def check_draft(result, stripes, shafts, max_span):
     picks = [line[1::2] for line in section(draft, "Cloth")]
     threads = ["".join(cells) for cells in zip(*picks)]
     assert len(picks) == math.lcm(*(repeat for _, repeat, _ in stripes))
+    check_ranking(draft, stripes)
     check_stripes(draft, stripes, threads)
 
     groups = [[int(word) - 1 for word in line.split()[1:]] for line in section(draft, "Shafts")[1:]]
@@ -84,6 +113,10 @@ for _ in range(200):
     design = [random_stripe(rng) for _ in range(rng.randint(1, 6))]
     print(design)
     check_at_tightest_limit(design)
+
+# The ranking of every satin that this loom could weave.
+for size in [5, *range(7, 201)]:
+    check_at_tightest_limit([("satin", size, size)])
 
 # A design that needs a second-rank step, a warp of 36,000 threads, and a repeat of 27,720 picks.
 check_at_tightest_limit([("satin", 11, 11), ("twill", 11, 11)])
