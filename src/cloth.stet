@@ -1,6 +1,7 @@
 // One repeat of the whole cloth. Copies of it join up on all four sides.
+part proofs/cloth
+
 import ./stripe { PlacedStripe, Stripe }
-import ./weave { Weave, is_binding_point }
 
 const addressable_bytes = 1 << 48
 
@@ -10,11 +11,20 @@ pub data Cloth { threads: List<List<Bool>>, pick_count: Size }
 
 pub type TooLarge {}
 
+pub spec fn holds_whole_repeats(picks: Int, stripes: [Stripe]) -> Bool {
+  every stripe in stripes { picks % stripe.repeat == 0 }
+}
+
 // The fewest picks that hold a whole number of every stripe's repeat. It fails if the cloth would
 // have more cells than any memory could hold.
 pub fn common_repeat(stripes: [Stripe]) -> Size {
+  claim if succeeds { result > 0 and holds_whole_repeats(result, stripes) }
+
   var picks = 1, threads = 0
-  for stripe in stripes {
+  for at, stripe in stripes {
+    invariant picks > 0 and holds_whole_repeats(picks, stripes[..at])
+
+    proof lengthening_holds_whole_repeats(picks, stripes[..at], stripe.repeat)
     picks = picks.checked_mul(stripe.repeat / picks.gcd(stripe.repeat)) else fail TooLarge {}
     threads = threads.checked_add(stripe.width) else fail TooLarge {}
   }
@@ -23,21 +33,52 @@ pub fn common_repeat(stripes: [Stripe]) -> Size {
   picks
 }
 
+// How many threads there are to the left of a stripe.
+pub spec fn threads_before(stripes: [PlacedStripe], at: Int) -> Int {
+  require 0 <= at <= stripes.size
+  claim result >= at
+
+  if at == 0 {
+    0
+  } else {
+    threads_before(stripes, at - 1) + stripes[at - 1].stripe.width
+  }
+}
+
+// Whether the stripe lies in the cloth from this thread on, for a whole number of its repeats.
+pub spec fn has_stripe(cloth: Cloth, placed: PlacedStripe, start: Int) -> Bool {
+  0 <= start <= cloth.threads.size - placed.stripe.width
+    and cloth.pick_count > 0
+    and cloth.pick_count % placed.stripe.repeat == 0
+    and every x in start..start + placed.stripe.width {
+      every y in 0..cloth.pick_count { cloth.threads[x][y] == placed.rises(x - start, y) }
+    }
+}
+
+// Whether the cloth is these stripes, side by side and in order, and nothing else.
+pub spec fn is_woven_from(cloth: Cloth, stripes: [PlacedStripe]) -> Bool {
+  cloth.threads.size == threads_before(stripes, stripes.size)
+    and every at, placed in stripes { has_stripe(cloth, placed, threads_before(stripes, at)) }
+}
+
 // Weaves the stripes side by side, from left to right.
 pub fn Cloth.of(stripes: [PlacedStripe]) -> Cloth {
+  claim if succeeds { is_woven_from(result, stripes) }
+
   picks = common_repeat(stripes.map(placed => placed.stripe))
-  threads = stripes.flat_map(placed => weave_threads(placed.weave(), placed.stripe.width, picks))
+  threads = stripes.flat_map(placed => weave_threads(placed, picks))
+  proof side_by_side(stripes, placed => weave_threads(placed, picks), stripes.size)
   Cloth { threads, pick_count: picks }
 }
 
-fn weave_threads(weave: Weave, width: Size, picks: Size) -> List<List<Bool>> {
-  claim result.size == width and every thread in result { thread.size == picks }
-  claim every x in 0..width {
-    every y in 0..picks {
-      result[x][y] == (is_binding_point(weave, x, y) == (weave.face == :weft))
-    }
+fn weave_threads(placed: PlacedStripe, picks: Size) -> List<List<Bool>> {
+  claim result.size == placed.stripe.width and every thread in result { thread.size == picks }
+  claim every x in 0..placed.stripe.width {
+    every y in 0..picks { result[x][y] == placed.rises(x, y) }
   }
 
+  weave = placed.weave()
+  width = placed.stripe.width
   List.filled_by(width, thread => List.filled_by(picks, pick => weave.is_raised(thread, pick)))
 }
 

@@ -1,7 +1,7 @@
 // Turns a designer's stripes into a cloth that fits her loom, or says why there's none.
 import ./align
 import ./borders
-import ./cloth { Cloth, common_repeat }
+import ./cloth { Cloth, common_repeat, is_woven_from }
 import ./spans
 import ./steps
 import ./stripe { PlacedStripe, Stripe }
@@ -16,6 +16,7 @@ pub type Design {
   pub readonly threading: Threading,
   pub readonly longest_span: Int,
 }
+  claim is_woven_from(@cloth, @stripes)
   claim spans.keeps_limit(@cloth, @limits.max_span)
   claim spans.is_longest(@cloth, @longest_span)
   claim is_threaded_for(@threading, @cloth)

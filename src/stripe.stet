@@ -1,6 +1,6 @@
 // A stripe as the designer asks for it, before its step and alignment are chosen.
 import ./steps
-import ./weave { Face, Repeat, Weave }
+import ./weave { Face, Repeat, Weave, is_binding_point }
 
 pub table Kind | face: Face | is_scattered: Bool {
   satin        | :warp      | true
@@ -41,14 +41,37 @@ fn parse_number(text: Str) -> Int {
   text.to_int() else fail Mistake.too_large
 }
 
+pub spec fn Stripe.allows(self, step: Int) -> Bool {
+  if @kind is :satin | :sateen { steps.is_satin_step(@repeat, step) } else { step == 1 }
+}
+
 // The steps that this stripe may use, in groups of equal scatter, with the best group first.
 pub fn Stripe.steps_by_rank(self) -> List<List<Size>> {
+  claim every step: Size {
+    @allows(step) == any equals in result { equals.has(step) }
+  }
+
   if @kind.is_scattered { steps.ranks(@repeat).map(rank => rank.steps) } else { [[1]] }
 }
 
 // A stripe whose step and alignment have been chosen.
 pub data PlacedStripe { stripe: Stripe, step: Size, first_tie: Int }
+  where 0 < step < stripe.repeat, step.gcd(stripe.repeat) == 1, 0 <= first_tie < stripe.repeat
 
 pub fn PlacedStripe.weave(self) -> Weave {
+  claim result.repeat == @stripe.repeat
+  claim every thread: Size {
+    every pick: Size {
+      @rises(thread, pick) == (is_binding_point(result, thread, pick) == (result.face == :weft))
+    }
+  }
+
   Weave { face: @stripe.kind.face, repeat: @stripe.repeat, step: @step, first_tie: @first_tie }
+}
+
+// Whether one of the stripe's threads lies over a pick. Only a sateen's rise where they're tied.
+pub spec fn PlacedStripe.rises(self, thread: Int, pick: Int) -> Bool {
+  opaque
+  is_tied = (@first_tie + @step * thread) % @stripe.repeat == pick % @stripe.repeat
+  is_tied == (@stripe.kind == :sateen)
 }
