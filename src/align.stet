@@ -4,7 +4,7 @@
 // two stripes. So the best choice is a shortest path once around the ring, which is found exactly
 // by keeping the cheapest route to each placement of each stripe.
 import ./borders
-import ./stripe { PlacedStripe, Stripe }
+import ./stripe { PlacedStripe, Stripe, is_arrangement_of }
 
 // A step that a stripe may use. The best rank is 0.
 data Candidate { step: Size, rank: Size }
@@ -28,6 +28,7 @@ data Ring { cost: Cost, stripes: List<PlacedStripe> }
 // The best arrangement in which no span across a border is over the limit, if there is one.
 pub fn arrange(stripes: [Stripe], max_span: Int) -> List<PlacedStripe>? {
   require stripes.size > 0
+  claim if result is some(placed) { is_arrangement_of(placed, stripes) }
 
   // The top-ranked steps usually fit. Nothing can beat them then, and they're far fewer to search.
   ring = best_ring(stripes.map(stripe => Choices.of(stripe).top_ranked()), max_span)
@@ -35,10 +36,30 @@ pub fn arrange(stripes: [Stripe], max_span: Int) -> List<PlacedStripe>? {
   ring?.stripes
 }
 
+spec fn has_step(candidates: [Candidate], step: Int) -> Bool {
+  any candidate in candidates { candidate.step == step }
+}
+
+spec fn Choices.offers(self, placed: PlacedStripe) -> Bool {
+  placed.stripe == @stripe and has_step(@candidates, placed.step)
+}
+
+spec fn is_chosen_from(stripes: [PlacedStripe], choices: [Choices]) -> Bool {
+  stripes.size == choices.size and every at, placed in stripes { choices[at].offers(placed) }
+}
+
 fn Choices.of(stripe: Stripe) -> Choices {
+  claim result.stripe == stripe
+  claim every step: Size { has_step(result.candidates, step) == stripe.allows(step) }
+
   var candidates = List<Candidate>()
-  for rank, steps in stripe.steps_by_rank() {
-    for step in steps { candidates.push(Candidate { step, rank }) }
+  ranks = stripe.steps_by_rank()
+  for rank, steps in ranks {
+    invariant every step: Size {
+      has_step(candidates, step) == any done in 0..rank { ranks[done].has(step) }
+    }
+
+    candidates.append(steps.map(step => Candidate { step, rank }))
   }
 
   Choices { stripe, candidates }
@@ -53,6 +74,8 @@ fn Choices.number(self, candidate: Size, first_tie: Size) -> Size {
 }
 
 fn Choices.placed(self, number: Size) -> PlacedStripe {
+  claim @offers(result)
+
   step = @candidates[number / @stripe.repeat].step
   PlacedStripe { stripe: @stripe, step, first_tie: number % @stripe.repeat }
 }
@@ -60,6 +83,8 @@ fn Choices.placed(self, number: Size) -> PlacedStripe {
 fn Choices.no_routes(self) -> List<Route?> { List.filled(@candidates.size * @stripe.repeat, none) }
 
 fn best_ring(choices: [Choices], max_span: Int) -> Ring? {
+  claim if result is some(ring) { is_chosen_from(ring.stripes, choices) }
+
   // The first stripe comes again at the end, to close the ring.
   path = choices + [choices[0]]
   joins = List.filled_by(choices.size, at => allowed_joins(path[at], path[at + 1], max_span))
@@ -89,6 +114,9 @@ fn allowed_joins(left: Choices, right: Choices, max_span: Int) -> List<List<Join
 
 // The best ring that starts and ends with this placement of the first stripe.
 fn ring_from(start: Size, path: [Choices], joins: [List<List<Join>>]) -> Ring? {
+  require path.size == joins.size + 1
+  claim if result is some(ring) { is_chosen_from(ring.stripes, path[..joins.size]) }
+
   var routes: List<List<Route?>> = [path[0].no_routes()]
   routes[0][start] = Route { cost: Cost {}, previous: start }
   for at, border in joins {
@@ -98,6 +126,9 @@ fn ring_from(start: Size, path: [Choices], joins: [List<List<Join>>]) -> Ring? {
   closed = try routes[joins.size][start]
   var stripes = List<PlacedStripe>(), number = start
   for at in reverse 0..joins.size {
+    invariant stripes.size == joins.size - at
+    invariant every back, placed in stripes { path[joins.size - 1 - back].offers(placed) }
+
     route = routes[at + 1][number] else panic("a route comes from a placement that was reached")
     number = route.previous
     stripes.push(path[at].placed(number))

@@ -4,7 +4,7 @@ import ./borders
 import ./cloth { Cloth, common_repeat, is_woven_from }
 import ./spans
 import ./steps
-import ./stripe { PlacedStripe, Stripe }
+import ./stripe { PlacedStripe, Stripe, is_arrangement_of }
 import ./threading { Threading, is_threaded_for }
 
 pub data Limits { shafts: Int, max_span: Int }
@@ -31,7 +31,9 @@ pub type Rejection =
 
 pub fn Design.solve(stripes: [Stripe], limits: Limits) -> Design {
   require stripes.size > 0
-  claim if succeeds { result.limits == limits }
+  claim if succeeds {
+    result.limits == limits and is_arrangement_of(result.stripes, stripes)
+  }
 
   _ = common_repeat(stripes)  // Refuses a cloth that's too large, before any work is spent on it.
   if rejection_of_weaves(stripes, limits) is some(rejection) { fail rejection }

@@ -27,6 +27,11 @@ const rejected: u8 = 1
 const bad_usage: u8 = 2
 
 fn parse_stripes(operands: [Text]) -> List<Stripe> {
+  claim if succeeds {
+    result.size == operands.size
+      and every at, operand in operands { result[at] == stripe.parse(operand) }
+  }
+
   var stripes = List<Stripe>()
   for at, operand in operands {
     parsed = stripe.parse(operand) catch mistake { fail BadStripe { number: at + 1, mistake } }

@@ -75,3 +75,10 @@ pub spec fn PlacedStripe.rises(self, thread: Int, pick: Int) -> Bool {
   is_tied = (@first_tie + @step * thread) % @stripe.repeat == pick % @stripe.repeat
   is_tied == (@stripe.kind == :sateen)
 }
+
+// Whether these are the stripes that were asked for, in order, each with a step that it may use.
+pub spec fn is_arrangement_of(placed: [PlacedStripe], stripes: [Stripe]) -> Bool {
+  placed.size == stripes.size and every at, stripe in stripes {
+    placed[at].stripe == stripe and stripe.allows(placed[at].step)
+  }
+}
