@@ -45,6 +45,19 @@ pub spec fn threads_before(stripes: [PlacedStripe], at: Int) -> Int {
   }
 }
 
+// Which of the first `count` stripes a thread of the cloth is in.
+pub spec fn stripe_at(stripes: [PlacedStripe], count: Int, thread: Int) -> Int {
+  require 0 <= count <= stripes.size, 0 <= thread < threads_before(stripes, count)
+  claim 0 <= result < count
+  claim 0 <= thread - threads_before(stripes, result) < stripes[result].stripe.width
+
+  if thread >= threads_before(stripes, count - 1) {
+    count - 1
+  } else {
+    stripe_at(stripes, count - 1, thread)
+  }
+}
+
 // Whether the stripe lies in the cloth from this thread on, for a whole number of its repeats.
 pub spec fn has_stripe(cloth: Cloth, placed: PlacedStripe, start: Int) -> Bool {
   0 <= start <= cloth.threads.size - placed.stripe.width

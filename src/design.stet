@@ -1,11 +1,14 @@
 // Turns a designer's stripes into a cloth that fits her loom, or says why there's none.
+part proofs/shafts
+
 import ./align
 import ./borders
-import ./cloth { Cloth, common_repeat, is_woven_from }
+import ./cloth { Cloth, common_repeat, has_stripe, is_woven_from, threads_before }
 import ./spans
 import ./steps
 import ./stripe { PlacedStripe, Stripe, is_arrangement_of }
 import ./threading { Threading, is_threaded_for }
+import ./weave { Face, Repeat }
 
 pub data Limits { shafts: Int, max_span: Int }
 
@@ -28,6 +31,15 @@ pub type Rejection =
   | too_few_shafts(needed: Int)
   | span_in_stripe(at: Size, span: Int)
   | span_across_border(left: Size, right: Size, span: Int)  // No arrangement has a shorter span.
+
+// A way to set up the loom, whether or not the search would ever consider it.
+pub spec data Draft { stripes: List<PlacedStripe>, cloth: Cloth, threading: Threading }
+
+pub spec fn Draft.weaves(self, stripes: [Stripe]) -> Bool {
+  is_arrangement_of(@stripes, stripes)
+    and is_woven_from(@cloth, @stripes)
+    and is_threaded_for(@threading, @cloth)
+}
 
 pub fn Design.solve(stripes: [Stripe], limits: Limits) -> Design {
   require stripes.size > 0
@@ -67,9 +79,20 @@ fn rejection_of_weaves(stripes: [Stripe], limits: Limits) -> Rejection? {
 // A stripe has a thread tied at each pick of its repeat, and so needs that many shafts. It shares
 // them all with any stripe of the same face and repeat, and none with any other.
 fn shafts_needed(stripes: [Stripe]) -> Int {
-  Set.of(stripes.map(stripe => (stripe.kind.face, stripe.repeat)))
-    .keys()
-    .sum(((_, repeat)) => repeat)
+  claim every draft: Draft {
+    if draft.weaves(stripes) { draft.threading.lifts.size == result }
+  }
+
+  families = Set.of(stripes.map(stripe => (stripe.kind.face, stripe.repeat))).keys()
+  prove every draft: Draft {
+    if draft.weaves(stripes) {
+      draft.threading.lifts.size == families.sum(((_, repeat)) => repeat)
+    }
+  } by {
+    each_pattern_has_one_shaft(draft, stripes, families)
+  }
+
+  families.sum(((_, repeat)) => repeat)
 }
 
 // Finds the least limit that would do, and a border that needs all of it.

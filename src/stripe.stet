@@ -1,6 +1,6 @@
 // A stripe as the designer asks for it, before its step and alignment are chosen.
 import ./steps
-import ./weave { Face, Repeat, Weave, is_binding_point }
+import ./weave { Face, Repeat, Weave, each_row_has_one_binding_point, is_binding_point }
 
 pub table Kind | face: Face | is_scattered: Bool {
   satin        | :warp      | true
@@ -69,10 +69,28 @@ pub fn PlacedStripe.weave(self) -> Weave {
   Weave { face: @stripe.kind.face, repeat: @stripe.repeat, step: @step, first_tie: @first_tie }
 }
 
+// The pick that ties one of the stripe's threads in the first repeat.
+pub spec fn PlacedStripe.tie(self, thread: Int) -> Int {
+  claim if thread >= 0 { 0 <= result < @stripe.repeat }
+
+  (@first_tie + @step * thread) % @stripe.repeat
+}
+
+// The thread that a pick ties in the stripe's first repeat.
+pub spec fn PlacedStripe.thread_tied_by(self, pick: Int) -> Int {
+  opaque
+
+  require 0 <= pick < @stripe.repeat
+  claim 0 <= result < @stripe.repeat and @tie(result) == pick
+
+  each_row_has_one_binding_point(@weave(), pick)
+  range_list(0, @stripe.repeat).find_where(thread => @tie(thread) == pick) else 0
+}
+
 // Whether one of the stripe's threads lies over a pick. Only a sateen's rise where they're tied.
 pub spec fn PlacedStripe.rises(self, thread: Int, pick: Int) -> Bool {
   opaque
-  is_tied = (@first_tie + @step * thread) % @stripe.repeat == pick % @stripe.repeat
+  is_tied = @tie(thread) == pick % @stripe.repeat
   is_tied == (@stripe.kind == :sateen)
 }
 
