@@ -1,6 +1,7 @@
 // One repeat of the whole cloth. Copies of it join up on all four sides.
 part proofs/cloth
 
+import ./multiples
 import ./stripe { PlacedStripe, Stripe }
 
 const addressable_bytes = 1 << 48
@@ -11,20 +12,27 @@ pub data Cloth { threads: List<List<Bool>>, pick_count: Size }
 
 pub type TooLarge {}
 
-pub spec fn holds_whole_repeats(picks: Int, stripes: [Stripe]) -> Bool {
+spec fn holds_whole_repeats(picks: Int, stripes: [Stripe]) -> Bool {
   every stripe in stripes { picks % stripe.repeat == 0 }
+}
+
+// Whether this many picks hold whole repeats, and any other number that does is a multiple of it.
+pub spec fn is_common_repeat(picks: Int, stripes: [Stripe]) -> Bool {
+  picks > 0 and holds_whole_repeats(picks, stripes) and every other: Int {
+    if holds_whole_repeats(other, stripes) { other % picks == 0 }
+  }
 }
 
 // The fewest picks that hold a whole number of every stripe's repeat. It fails if the cloth would
 // have more cells than any memory could hold.
 pub fn common_repeat(stripes: [Stripe]) -> Size {
-  claim if succeeds { result > 0 and holds_whole_repeats(result, stripes) }
+  claim if succeeds { is_common_repeat(result, stripes) }
 
   var picks = 1, threads = 0
   for at, stripe in stripes {
-    invariant picks > 0 and holds_whole_repeats(picks, stripes[..at])
+    invariant is_common_repeat(picks, stripes[..at])
 
-    proof lengthening_holds_whole_repeats(picks, stripes[..at], stripe.repeat)
+    proof lengthening_fits_one_more(picks, stripes, at)
     picks = picks.checked_mul(stripe.repeat / picks.gcd(stripe.repeat)) else fail TooLarge {}
     threads = threads.checked_add(stripe.width) else fail TooLarge {}
   }
@@ -77,6 +85,9 @@ pub spec fn is_woven_from(cloth: Cloth, stripes: [PlacedStripe]) -> Bool {
 // Weaves the stripes side by side, from left to right.
 pub fn Cloth.of(stripes: [PlacedStripe]) -> Cloth {
   claim if succeeds { is_woven_from(result, stripes) }
+  claim if succeeds {
+    is_common_repeat(result.pick_count, stripes.map(placed => placed.stripe))
+  }
 
   picks = common_repeat(stripes.map(placed => placed.stripe))
   threads = stripes.flat_map(placed => weave_threads(placed, picks))

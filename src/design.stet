@@ -3,7 +3,7 @@ part proofs/shafts
 
 import ./align
 import ./borders
-import ./cloth { Cloth, common_repeat, has_stripe, is_woven_from, threads_before }
+import ./cloth { Cloth, common_repeat, has_stripe, is_common_repeat, is_woven_from, threads_before }
 import ./spans
 import ./steps
 import ./stripe { PlacedStripe, Stripe, is_arrangement_of }
@@ -20,6 +20,7 @@ pub type Design {
   pub readonly longest_span: Int,
 }
   claim is_woven_from(@cloth, @stripes)
+  claim is_common_repeat(@cloth.pick_count, @stripes.map(placed => placed.stripe))
   claim spans.keeps_limit(@cloth, @limits.max_span)
   claim spans.is_longest(@cloth, @longest_span)
   claim is_threaded_for(@threading, @cloth)

@@ -1,11 +1,17 @@
 // Lemmas about setting stripes side by side.
 part of cloth
 
-proof fn lengthening_holds_whole_repeats(picks: Int, stripes: [Stripe], repeat: Int) {
-  require picks > 0, repeat > 0, holds_whole_repeats(picks, stripes)
+proof fn lengthening_fits_one_more(picks: Int, stripes: [Stripe], at: Int) {
+  require 0 <= at < stripes.size, is_common_repeat(picks, stripes[..at])
+  claim is_common_repeat(multiples.joint_repeat(picks, stripes[at].repeat), stripes[..at + 1])
 
-  spec longer = picks * (repeat / picks.gcd(repeat))
-  claim longer > 0 and longer % repeat == 0 and holds_whole_repeats(longer, stripes)
+  prove every other: Int {
+    if holds_whole_repeats(other, stripes[..at + 1]) {
+      other % multiples.joint_repeat(picks, stripes[at].repeat) == 0
+    }
+  } by {
+    multiples.joint_repeat_divides(picks, stripes[at].repeat, other)
+  }
 }
 
 proof fn side_by_side(
