@@ -1,22 +1,78 @@
 // Works out the loose spans that cross from one stripe into the next, without weaving the cloth.
 // Each stripe ties every pick, so such a span depends on those two stripes alone.
-import ./stripe { PlacedStripe }
+part proofs/borders
+
+import ./multiples { joint_repeat }
+import ./stripe { PlacedStripe, pick_changes_face, rows_repeat }
 
 // The part of a pick's span that lies inside a stripe, up against its side.
 data LooseEnd { is_raised: Bool, length: Int }
 
 type Side = left | right
 
+// How many threads a pick passes from one side of a stripe, before it first changes face.
+spec fn leading_run(row: [Bool]) -> Int {
+  opaque
+
+  require row.size > 0
+  claim 0 < result <= row.size and every at in 0..result { row[at] == row[0] }
+  claim result == row.size or row[result] != row[0]
+
+  row.find_where(is_raised => is_raised != row[0]) else row.size
+}
+
+spec fn trailing_run(row: [Bool]) -> Int {
+  opaque
+
+  require row.size > 0
+
+  spec last = row.size - 1
+  claim 0 < result <= row.size and every at in row.size - result..row.size { row[at] == row[last] }
+  claim result == row.size or row[last - result] != row[last]
+
+  leading_run(row.reversed())
+}
+
+// The span that runs from one row into the next, or 0 if the pick changes face between them.
+spec fn crossing(left: [Bool], right: [Bool]) -> Int {
+  require left.size > 0, right.size > 0
+
+  if left[left.size - 1] == right[0] { trailing_run(left) + leading_run(right) } else { 0 }
+}
+
+spec fn longest_crossing(left: PlacedStripe, right: PlacedStripe, picks: Int) -> Int {
+  opaque
+
+  require picks > 0
+  claim every pick in 0..picks { crossing(left.row(pick), right.row(pick)) <= result }
+  claim any pick in 0..picks { crossing(left.row(pick), right.row(pick)) == result }
+
+  last = crossing(left.row(picks - 1), right.row(picks - 1))
+  if picks == 1 { last } else { max(longest_crossing(left, right, picks - 1), last) }
+}
+
+// The longest span of any pick across the border between two stripes.
+pub spec fn border_span(left: PlacedStripe, right: PlacedStripe) -> Int {
+  longest_crossing(left, right, joint_repeat(left.stripe.repeat, right.stripe.repeat))
+}
+
 // The longest span across the border, for each number of picks by which the right stripe could be
 // slid from where it's placed. 0 is a clean cut, where every pick changes face. Further slides
 // only repeat these, so there are as many as the greatest common divisor of the two repeats.
 pub fn spans_by_slide(left: PlacedStripe, right: PlacedStripe) -> List<Int> {
+  claim result.size == left.stripe.repeat.gcd(right.stripe.repeat)
+  claim every slide, span in result { span == border_span(left, right.slid(slide)) }
+
   before = loose_ends(left, :right)
   after = loose_ends(right, :left)
   slide_count = before.size.gcd(after.size)
   List.filled_by(slide_count, slide => {
     var longest = 0
     for pick in 0..before.size / slide_count * after.size {
+      invariant is_longest_crossing(left, right, slide, pick, longest)
+
+      proof rows_repeat(left, pick + slide, left, (pick + slide) % before.size)
+      proof rows_repeat(right, pick, right, pick % after.size)
       ending = before[(pick + slide) % before.size]
       starting = after[pick % after.size]
       if ending.is_raised == starting.is_raised {
@@ -24,12 +80,16 @@ pub fn spans_by_slide(left: PlacedStripe, right: PlacedStripe) -> List<Int> {
       }
     }
 
+    proof longest_crossing_is_border_span(left, right, slide, longest)
     longest
   })
 }
 
 // One loose end for each pick of the stripe's repeat.
 fn loose_ends(placed: PlacedStripe, side: Side) -> List<LooseEnd> {
+  claim result.size == placed.stripe.repeat
+  claim every pick, end in result { end.is_end_of(placed.row(pick), side) }
+
   weave = placed.weave()
   (outermost, inward) = match side {
     :left => (0, 1)
@@ -39,7 +99,16 @@ fn loose_ends(placed: PlacedStripe, side: Side) -> List<LooseEnd> {
   List.filled_by(weave.repeat, pick => {
     is_raised = weave.is_raised(outermost, pick)
     var length = 1
-    while weave.is_raised(outermost + inward * length, pick) == is_raised { length += 1 }
+    proof pick_changes_face(placed, pick, 0)
+    while weave.is_raised(outermost + inward * length, pick) == is_raised {
+      invariant 0 < length < placed.stripe.width
+      invariant every at in 0..placed.stripe.width {
+        if (at - outermost).abs() < length { placed.row(pick)[at] == is_raised }
+      }
+
+      length += 1
+    }
+
     LooseEnd { is_raised, length }
   })
 }

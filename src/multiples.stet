@@ -34,3 +34,22 @@ pub proof fn joint_repeat_divides(a: Int, b: Int, multiple: Int) {
   (x, y) = bezout(a, b)
   prove multiple == joint_repeat(a, b) * (x * (multiple / b) + y * (multiple / a))
 }
+
+// The Chinese remainder theorem: the pick that's `p` into one repeat, and `q` into the other.
+pub spec fn meeting_pick(a: Int, b: Int, p: Int, q: Int) -> Int {
+  opaque
+
+  require a > 0, b > 0, (p - q) % a.gcd(b) == 0
+  claim 0 <= result < joint_repeat(a, b) and (result - p) % a == 0 and (result - q) % b == 0
+
+  (x, y) = bezout(a, b)
+  gap = (p - q) / a.gcd(b)
+  pick = p - gap * x * a
+  prove pick == q + gap * y * b
+  pick.floor_mod(joint_repeat(a, b))
+}
+
+pub proof fn same_remainder(a: Int, b: Int, repeat: Int) {
+  require a >= 0, b >= 0, repeat > 0
+  claim (a % repeat == b % repeat) == ((a - b) % repeat == 0)
+}

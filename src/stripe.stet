@@ -1,4 +1,7 @@
 // A stripe as the designer asks for it, before its step and alignment are chosen.
+part proofs/stripe
+
+import ./multiples
 import ./steps
 import ./weave { Face, Repeat, Weave, each_row_has_one_binding_point, is_binding_point }
 
@@ -99,4 +102,19 @@ pub spec fn is_arrangement_of(placed: [PlacedStripe], stripes: [Stripe]) -> Bool
   placed.size == stripes.size and every at, stripe in stripes {
     placed[at].stripe == stripe and stripe.allows(placed[at].step)
   }
+}
+
+// Which of the stripe's threads are raised over one pick.
+pub spec fn PlacedStripe.row(self, pick: Int) -> List<Bool> {
+  opaque
+
+  claim result.size == @stripe.width
+  claim every thread in 0..@stripe.width { result[thread] == @rises(thread, pick) }
+
+  range_list(0, @stripe.width).map(thread => @rises(thread, pick))
+}
+
+// The same stripe, moved lengthwise by some picks.
+pub spec fn PlacedStripe.slid(self, picks: Int) -> PlacedStripe {
+  PlacedStripe { ..self, first_tie: (@first_tie + picks).floor_mod(@stripe.repeat) }
 }
