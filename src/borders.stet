@@ -1,8 +1,10 @@
 // Works out the loose spans that cross from one stripe into the next, without weaving the cloth.
 // Each stripe ties every pick, so such a span depends on those two stripes alone.
-part proofs/borders
+part proofs/borders, proofs/woven_spans
 
+import ./cloth { Cloth, has_stripe, is_woven_from, stripe_at, threads_before }
 import ./multiples { joint_repeat }
+import ./spans { has_span_over, is_loose, keeps_limit }
 import ./stripe { PlacedStripe, pick_changes_face, rows_repeat }
 
 // The part of a pick's span that lies inside a stripe, up against its side.
@@ -54,6 +56,47 @@ spec fn longest_crossing(left: PlacedStripe, right: PlacedStripe, picks: Int) ->
 // The longest span of any pick across the border between two stripes.
 pub spec fn border_span(left: PlacedStripe, right: PlacedStripe) -> Int {
   longest_crossing(left, right, joint_repeat(left.stripe.repeat, right.stripe.repeat))
+}
+
+// The longest span across a stripe's right border. The last stripe borders the first.
+pub spec fn span_after(stripes: [PlacedStripe], at: Int) -> Int {
+  require 0 <= at < stripes.size
+
+  border_span(stripes[at], stripes[if at + 1 == stripes.size { 0 } else { at + 1 }])
+}
+
+pub spec fn are_within(stripes: [PlacedStripe], limit: Int) -> Bool {
+  every at in 0..stripes.size { span_after(stripes, at) <= limit }
+}
+
+// This is why the search needn't weave: a cloth keeps a limit exactly when each of its weaves and
+// each of its borders does.
+pub proof fn weaves_and_borders_decide(cloth: Cloth, stripes: [PlacedStripe], limit: Int) {
+  require stripes.size > 0, is_woven_from(cloth, stripes)
+  claim keeps_limit(cloth, limit)
+    == (are_within(stripes, limit)
+      and every placed in stripes { placed.stripe.repeat - 1 <= limit })
+
+  if keeps_limit(cloth, limit) {
+    prove every at, placed in stripes { placed.stripe.repeat - 1 <= limit } by {
+      start = threads_before(stripes, at)
+      thread_spans_its_repeat(cloth, placed, start, start, limit)
+    }
+
+    prove every at in 0..stripes.size { span_after(stripes, at) <= limit } by {
+      border_keeps_limit(cloth, stripes, at, limit)
+    }
+  } else if are_within(stripes, limit)
+      and every placed in stripes { placed.stripe.repeat - 1 <= limit } {
+    prove every x, thread in cloth.threads { not has_span_over(thread, limit) } by {
+      at = stripe_at(stripes, stripes.size, x)
+      thread_spans_its_repeat(cloth, stripes[at], threads_before(stripes, at), x, limit)
+    }
+
+    prove every pick in 0..cloth.pick_count { not has_span_over(line_of(cloth, pick), limit) } by {
+      pick_keeps_limit(cloth, stripes, pick, limit)
+    }
+  }
 }
 
 // The longest span across the border, for each number of picks by which the right stripe could be

@@ -2,7 +2,9 @@
 import ./cloth { Cloth }
 
 // The side that a yarn is on, when its line of crossings is repeated without end.
-spec fn side(line: [Bool], at: Int) -> Bool { line.size > 0 and at >= 0 and line[at % line.size] }
+pub spec fn side(line: [Bool], at: Int) -> Bool {
+  line.size > 0 and at >= 0 and line[at % line.size]
+}
 
 // Whether the yarn stays on one side for all of `from..to`, which may cross the repeat's edge.
 pub spec fn is_loose(line: [Bool], from: Int, to: Int) -> Bool {
@@ -95,7 +97,7 @@ fn longest_in(line: [Bool]) -> Int {
 }
 
 // A span anywhere along the endless line has a copy that starts in its first repeat.
-proof fn span_starts_in_first_repeat(line: [Bool], from: Int, to: Int) {
+pub proof fn span_starts_in_first_repeat(line: [Bool], from: Int, to: Int) {
   require 0 <= from < 2 * line.size, is_loose(line, from, to)
   claim has_span_over(line, to - from - 1)
 
