@@ -3,14 +3,18 @@
 // The stripes form a ring, as the last one borders the first, and each border depends only on its
 // two stripes. So the best choice is a shortest path once around the ring, which is found exactly
 // by keeping the cheapest route to each placement of each stripe.
-import ./borders
+part proofs/align
+
+import ./borders { border_span }
+import ./multiples
 import ./stripe { PlacedStripe, Stripe, is_arrangement_of }
 
 // A step that a stripe may use. The best rank is 0.
 data Candidate { step: Size, rank: Size }
 
 // The ways to place one stripe. They're numbered by candidate, and then by first tie.
-data Choices { stripe: Stripe, candidates: List<Candidate> }
+type Choices { stripe: Stripe, candidates: List<Candidate> }
+  claim every candidate in @candidates { @stripe.allows(candidate.step) }
 
 // A way to carry on into the next stripe within the limit: with that candidate, and a first tie
 // that's `slide` picks further along, give or take any multiple of `period`.
@@ -34,18 +38,6 @@ pub fn arrange(stripes: [Stripe], max_span: Int) -> List<PlacedStripe>? {
   ring = best_ring(stripes.map(stripe => Choices.of(stripe).top_ranked()), max_span)
     else best_ring(stripes.map(stripe => Choices.of(stripe)), max_span)
   ring?.stripes
-}
-
-spec fn has_step(candidates: [Candidate], step: Int) -> Bool {
-  any candidate in candidates { candidate.step == step }
-}
-
-spec fn Choices.offers(self, placed: PlacedStripe) -> Bool {
-  placed.stripe == @stripe and has_step(@candidates, placed.step)
-}
-
-spec fn is_chosen_from(stripes: [PlacedStripe], choices: [Choices]) -> Bool {
-  stripes.size == choices.size and every at, placed in stripes { choices[at].offers(placed) }
 }
 
 fn Choices.of(stripe: Stripe) -> Choices {
@@ -74,7 +66,7 @@ fn Choices.number(self, candidate: Size, first_tie: Size) -> Size {
 }
 
 fn Choices.placed(self, number: Size) -> PlacedStripe {
-  claim @offers(result)
+  claim number < @count() and result == @placement(number) and @offers(result)
 
   step = @candidates[number / @stripe.repeat].step
   PlacedStripe { stripe: @stripe, step, first_tie: number % @stripe.repeat }
@@ -96,20 +88,37 @@ fn best_ring(choices: [Choices], max_span: Int) -> Ring? {
 
 // The joins from each of the left stripe's candidates.
 fn allowed_joins(left: Choices, right: Choices, max_span: Int) -> List<List<Join>> {
-  List.filled_by(left.candidates.size, from => {
-    before = left.placed(left.number(from, 0))
-    var joins = List<Join>()
-    for candidate in 0..right.candidates.size {
-      spans = borders.spans_by_slide(before, right.placed(right.number(candidate, 0)))
-      for slide, span in spans {
-        if span <= max_span {
-          joins.push(Join { candidate, slide, period: spans.size, span })
-        }
+  claim joins_all_that_fit(left, result, right, max_span)
+
+  border = List.filled_by(
+    left.candidates.size,
+    from => joins_from(left.placed(left.number(from, 0)), right, max_span),
+  )
+  proof joins_serve_every_first_tie(left, border, right, max_span)
+  border
+}
+
+fn joins_from(before: PlacedStripe, right: Choices, max_span: Int) -> List<Join> {
+  claim are_joins_from(before, result, right, right.candidates.size, max_span)
+
+  var joins = List<Join>()
+  for candidate in 0..right.candidates.size {
+    invariant are_joins_from(before, joins, right, candidate, max_span)
+
+    spans = borders.spans_by_slide(before, right.placed(right.number(candidate, 0)))
+    for slide, span in spans {
+      invariant are_joins_from(before, joins, right, candidate, max_span)
+      invariant every done in 0..slide {
+        spans[done] > max_span or has_join(joins, candidate, done)
+      }
+
+      if span <= max_span {
+        joins.push(Join { candidate, slide, period: spans.size, span })
       }
     }
+  }
 
-    joins
-  })
+  joins
 }
 
 // The best ring that starts and ends with this placement of the first stripe.

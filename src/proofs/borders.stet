@@ -59,3 +59,51 @@ proof fn longest_crossing_is_border_span(
     rows_repeat(right, unslid, slid, pick)
   }
 }
+
+// A border depends only on how far apart the two first ties are, give or take the repeats' gcd.
+pub proof fn only_the_slide_matters(
+  left: PlacedStripe,
+  right: PlacedStripe,
+  other_left: PlacedStripe,
+  other_right: PlacedStripe,
+) {
+  require are_slid_alike(left, right, other_left, other_right)
+  claim border_span(left, right) == border_span(other_left, other_right)
+
+  same_rows_meet(left, right, other_left, other_right)
+  same_rows_meet(other_left, other_right, left, right)
+}
+
+spec fn are_slid_alike(
+  left: PlacedStripe,
+  right: PlacedStripe,
+  other_left: PlacedStripe,
+  other_right: PlacedStripe,
+) -> Bool {
+  gap = (right.first_tie - left.first_tie) - (other_right.first_tie - other_left.first_tie)
+  left.stripe == other_left.stripe
+    and left.step == other_left.step
+    and right.stripe == other_right.stripe
+    and right.step == other_right.step
+    and gap % left.stripe.repeat.gcd(right.stripe.repeat) == 0
+}
+
+proof fn same_rows_meet(
+  left: PlacedStripe,
+  right: PlacedStripe,
+  other_left: PlacedStripe,
+  other_right: PlacedStripe,
+) {
+  require are_slid_alike(left, right, other_left, other_right)
+  claim border_span(left, right) <= border_span(other_left, other_right)
+
+  prove every pick in 0..joint_repeat(left.stripe.repeat, right.stripe.repeat) {
+    crossing(left.row(pick), right.row(pick)) <= border_span(other_left, other_right)
+  } by {
+    p = pick - left.first_tie + other_left.first_tie + left.stripe.repeat
+    q = pick - right.first_tie + other_right.first_tie + right.stripe.repeat
+    rows_repeat(left, pick, other_left, p)
+    rows_repeat(right, pick, other_right, q)
+    rows_meet(other_left, p, other_right, q)
+  }
+}
