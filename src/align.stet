@@ -153,22 +153,98 @@ fn cross_border(
   border: [List<Join>],
   right: Choices,
 ) -> List<Route?> {
+  require routes.size == left.candidates.size * left.stripe.repeat,
+    border.size == left.candidates.size
+  claim follows_only_joins(routes, left, border, right, result)
+  claim follows_all_joins(routes, left, border, right, result, routes.size)
+
   var extended = right.no_routes()
   for candidate, joins in border {
+    invariant follows_only_joins(routes, left, border, right, extended)
+    invariant follows_all_joins(
+      routes,
+      left,
+      border,
+      right,
+      extended,
+      candidate * left.stripe.repeat,
+    )
+
     for tie in 0..left.stripe.repeat {
+      invariant follows_only_joins(routes, left, border, right, extended)
+      invariant follows_all_joins(
+        routes,
+        left,
+        border,
+        right,
+        extended,
+        candidate * left.stripe.repeat + tie,
+      )
+
       previous = left.number(candidate, tie)
       route = routes[previous] else continue
-      for join in joins {
-        rank = right.candidates[join.candidate].rank
-        cost = Cost { ranks: route.cost.ranks + rank, spans: route.cost.spans + join.span }
-        for next_tie in (tie + join.slide) % join.period..right.stripe.repeat by join.period {
-          edit best = extended[right.number(join.candidate, next_tie)]
-          if best is some(known) and known.cost <= cost { continue }
-          best = Route { cost, previous }
-        }
+      proof index_splits(candidate, tie, left.stripe.repeat)
+      prove every to in 0..right.count() {
+        is_joined(left, previous, border, right, to) == any_leads(joins, tie, right, to)
       }
+
+      follow_joins(edit extended, previous, route.cost, tie, joins, right)
     }
   }
 
   extended
+}
+
+// Extends the route to one placement along each of its joins, unless a route as cheap is known.
+inline fn follow_joins(
+  edit extended: List<Route?>,
+  previous: Size,
+  so_far: Cost,
+  tie: Size,
+  joins: [Join],
+  right: Choices,
+) {
+  proved require extended.size == right.count()
+  claim has_followed(old extended, extended, previous, tie, joins, right)
+
+  for at, join in joins {
+    invariant has_followed(old extended, extended, previous, tie, joins[..at], right)
+
+    rank = right.candidates[join.candidate].rank
+    cost = Cost { ranks: so_far.ranks + rank, spans: so_far.spans + join.span }
+    follow_join(edit extended, Route { cost, previous }, tie, join, right)
+  }
+}
+
+inline fn follow_join(
+  edit extended: List<Route?>,
+  route: Route,
+  tie: Size,
+  join: Join,
+  right: Choices,
+) {
+  claim extended.size == old extended.size
+  claim every to, best in extended {
+    if join.leads(tie, right, to) {
+      best is not none and (best == route or best == (old extended)[to])
+    } else {
+      best == (old extended)[to]
+    }
+  }
+
+  for next_tie in (tie + join.slide) % join.period..right.stripe.repeat by join.period {
+    invariant extended.size == old extended.size
+    invariant every to, best in extended {
+      best == (old extended)[to] or (best == route and join.leads(tie, right, to))
+    }
+
+    invariant every to, best in extended {
+      if join.leads(tie, right, to) and to % right.stripe.repeat < next_tie { best is not none }
+    }
+
+    proof leads_to_each_period(join, tie, right, next_tie)
+    edit best = extended[right.number(join.candidate, next_tie)]
+    if best is some(known) and known.cost <= route.cost { continue }
+    best = route
+  }
 }

@@ -64,10 +64,14 @@ spec fn Join.leads(self, tie: Int, right: Choices, to: Int) -> Bool {
     and to % right.stripe.repeat % @period == (tie + @slide) % @period
 }
 
+spec fn any_leads(joins: [Join], tie: Int, right: Choices, to: Int) -> Bool {
+  any join in joins { join.leads(tie, right, to) }
+}
+
 spec fn is_joined(left: Choices, from: Int, border: [List<Join>], right: Choices, to: Int) -> Bool {
   opaque
   border.get(from / left.stripe.repeat) is some(joins)
-    and any join in joins { join.leads(from % left.stripe.repeat, right, to) }
+    and any_leads(joins, from % left.stripe.repeat, right, to)
 }
 
 // Whether two placements are joined exactly when their border keeps the limit.
@@ -131,8 +135,7 @@ proof fn joins_serve_one_first_tie(
   )
 
   spec after = right.placement(to)
-  claim (any join in joins { join.leads(before.first_tie, right, to) })
-    == (border_span(before, after) <= limit)
+  claim any_leads(joins, before.first_tie, right, to) == (border_span(before, after) <= limit)
 
   period = before.stripe.repeat.gcd(right.stripe.repeat)
   unslid = PlacedStripe { ..before, first_tie: 0 }
@@ -150,4 +153,72 @@ proof fn joins_serve_one_first_tie(
     prove has_join(joins, candidate, slide)
     multiples.same_remainder(after.first_tie, before.first_tie + slide, period)
   }
+}
+
+// Whether each extended route comes along a join, from a placement that was reached.
+spec fn follows_only_joins(
+  routes: [Route?],
+  left: Choices,
+  border: [List<Join>],
+  right: Choices,
+  extended: [Route?],
+) -> Bool {
+  extended.size == right.count() and every to, best in extended {
+    if best is some(route) {
+      route.previous < routes.size
+        and routes[route.previous] is not none
+        and is_joined(left, route.previous, border, right, to)
+    }
+  }
+}
+
+// Whether the routes to the first `done` placements have been extended along all of their joins.
+spec fn follows_all_joins(
+  routes: [Route?],
+  left: Choices,
+  border: [List<Join>],
+  right: Choices,
+  extended: [Route?],
+  done: Int,
+) -> Bool {
+  every from in 0..min(done, routes.size) {
+    every to, best in extended {
+      if routes[from] is not none and is_joined(left, from, border, right, to) { best is not none }
+    }
+  }
+}
+
+// Whether all that the joins lead to is reached, and each new route is along one of them.
+spec fn has_followed(
+  before: [Route?],
+  after: [Route?],
+  previous: Int,
+  tie: Int,
+  joins: [Join],
+  right: Choices,
+) -> Bool {
+  after.size == before.size and every to, best in after {
+    if any_leads(joins, tie, right, to) {
+      best is some(route) and (route.previous == previous or best == before[to])
+    } else {
+      best == before[to]
+    }
+  }
+}
+
+// A join leads to one first tie in each period, and to none between them.
+proof fn leads_to_each_period(join: Join, tie: Size, right: Choices, next_tie: Int) {
+  require join.period > 0, 0 <= next_tie < right.stripe.repeat
+  require (next_tie - (tie + join.slide) % join.period) % join.period == 0
+
+  spec number = join.candidate * right.stripe.repeat + next_tie
+  claim join.leads(tie, right, number)
+  claim every to: Size {
+    if join.leads(tie, right, to)
+        and next_tie <= to % right.stripe.repeat < next_tie + join.period {
+      to == number
+    }
+  }
+
+  index_splits(join.candidate, next_tie, right.stripe.repeat)
 }
