@@ -5,7 +5,7 @@
 // by keeping the cheapest route to each placement of each stripe.
 part proofs/align
 
-import ./borders { border_span }
+import ./borders { are_within, border_span, span_after }
 import ./multiples
 import ./stripe { PlacedStripe, Stripe, is_arrangement_of }
 
@@ -29,10 +29,20 @@ Cost is Ordered
 data Route { cost: Cost, previous: Size }
 data Ring { cost: Cost, stripes: List<PlacedStripe> }
 
+// Whether this arranges the stripes with no span across a border that's over the limit.
+pub spec fn fits(placed: [PlacedStripe], stripes: [Stripe], max_span: Int) -> Bool {
+  is_arrangement_of(placed, stripes) and are_within(placed, max_span)
+}
+
+pub spec fn nothing_fits(stripes: [Stripe], max_span: Int) -> Bool {
+  every placed: List<PlacedStripe> { not fits(placed, stripes, max_span) }
+}
+
 // The best arrangement in which no span across a border is over the limit, if there is one.
 pub fn arrange(stripes: [Stripe], max_span: Int) -> List<PlacedStripe>? {
   require stripes.size > 0
-  claim if result is some(placed) { is_arrangement_of(placed, stripes) }
+  claim if result is some(placed) { fits(placed, stripes, max_span) }
+  claim if result is none { nothing_fits(stripes, max_span) }
 
   // The top-ranked steps usually fit. Nothing can beat them then, and they're far fewer to search.
   ring = best_ring(stripes.map(stripe => Choices.of(stripe).top_ranked()), max_span)
@@ -75,7 +85,10 @@ fn Choices.placed(self, number: Size) -> PlacedStripe {
 fn Choices.no_routes(self) -> List<Route?> { List.filled(@candidates.size * @stripe.repeat, none) }
 
 fn best_ring(choices: [Choices], max_span: Int) -> Ring? {
-  claim if result is some(ring) { is_chosen_from(ring.stripes, choices) }
+  claim if result is some(ring) { is_ring_of(ring.stripes, choices, max_span) }
+  claim if result is none {
+    every stripes: List<PlacedStripe> { not is_ring_of(stripes, choices, max_span) }
+  }
 
   // The first stripe comes again at the end, to close the ring.
   path = choices + [choices[0]]
@@ -83,7 +96,24 @@ fn best_ring(choices: [Choices], max_span: Int) -> Ring? {
 
   // Sliding the whole cloth changes nothing, so the first stripe needs only one first tie.
   starts = List.filled_by(path[0].candidates.size, candidate => path[0].number(candidate, 0))
-  starts.filter_map(start => ring_from(start, path, joins)).min_by(ring => ring.cost)
+  limit: ProofOnly<Int> = proof_only(max_span)
+  rings = starts.filter_map(start => ring_from(start, path, joins, limit))
+  prove path[..joins.size] == choices
+  prove if rings.is_empty() {
+    every start in starts { ring_from(start, path, joins, limit) is none }
+  }
+
+  prove every ring in rings { is_ring_of(ring.stripes, choices, max_span) }
+  prove every stripes: List<PlacedStripe> {
+    if is_ring_of(stripes, choices, max_span) { not rings.is_empty() }
+  } by {
+    slid = slid_to_first_pick(stripes, choices, max_span)
+    candidate = path[0].candidate_of(slid[0])
+    prove path[0].placement(starts[candidate]) == slid[0]
+    prove ring_from(starts[candidate], path, joins, limit) is not none
+  }
+
+  rings.min_by(ring => ring.cost)
 }
 
 // The joins from each of the left stripe's candidates.
@@ -122,27 +152,51 @@ fn joins_from(before: PlacedStripe, right: Choices, max_span: Int) -> List<Join>
 }
 
 // The best ring that starts and ends with this placement of the first stripe.
-fn ring_from(start: Size, path: [Choices], joins: [List<List<Join>>]) -> Ring? {
-  require path.size == joins.size + 1
-  claim if result is some(ring) { is_chosen_from(ring.stripes, path[..joins.size]) }
+fn ring_from(
+  start: Size,
+  path: [Choices],
+  joins: [List<List<Join>>],
+  max_span: ProofOnly<Int>,
+) -> Ring? {
+  proved require is_joined_path(path, joins, max_span)
+  claim if result is some(ring) { is_ring_of(ring.stripes, path[..joins.size], max_span) }
+  claim start < path[0].count() and every stripes: List<PlacedStripe> {
+    if is_ring_of(stripes, path[..joins.size], max_span)
+        and stripes[0] == path[0].placement(start) {
+      result is not none
+    }
+  }
 
   var routes: List<List<Route?>> = [path[0].no_routes()]
   routes[0][start] = Route { cost: Cost {}, previous: start }
   for at, border in joins {
+    invariant routes.size == at + 1 and are_routes_from(start, path, routes, max_span)
+
     routes.push(cross_border(routes[at], path[at], border, path[at + 1]))
+  }
+
+  prove every other: List<PlacedStripe> {
+    if is_ring_of(other, path[..joins.size], max_span) and other[0] == path[0].placement(start) {
+      routes[joins.size][start] is not none
+    }
+  } by {
+    ring_is_reached(start, path, routes, max_span, other, joins.size, start)
   }
 
   closed = try routes[joins.size][start]
   var stripes = List<PlacedStripe>(), number = start
   for at in reverse 0..joins.size {
     invariant stripes.size == joins.size - at
-    invariant every back, placed in stripes { path[joins.size - 1 - back].offers(placed) }
+    invariant number < path[at].count() and routes[at][number] is not none
+    invariant is_traced_back(path, path[0].placement(start), stripes, max_span)
+    invariant path[at].placement(number) == (stripes.last() else path[0].placement(start))
 
     route = routes[at + 1][number] else panic("a route comes from a placement that was reached")
     number = route.previous
     stripes.push(path[at].placed(number))
   }
 
+  proof traced_ring_fits(path, stripes, max_span)
   Ring { cost: closed.cost, stripes: stripes.reversed() }
 }
 

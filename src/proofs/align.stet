@@ -222,3 +222,147 @@ proof fn leads_to_each_period(join: Join, tie: Size, right: Choices, next_tie: I
 
   index_splits(join.candidate, next_tie, right.stripe.repeat)
 }
+
+spec fn is_ring_of(stripes: [PlacedStripe], choices: [Choices], limit: Int) -> Bool {
+  opaque
+  is_chosen_from(stripes, choices) and are_within(stripes, limit)
+}
+
+// Whether the path ends with the stripe that it starts with, and has the right joins at each
+// border.
+spec fn is_joined_path(path: [Choices], joins: [List<List<Join>>], limit: Int) -> Bool {
+  joins.size > 0
+    and path.size == joins.size + 1
+    and path[joins.size] == path[0]
+    and every at, border in joins { joins_all_that_fit(path[at], border, path[at + 1], limit) }
+}
+
+// Whether the right stripe's routes are just those that the left one's lead to within the limit.
+spec fn crosses(
+  routes: [Route?],
+  left: Choices,
+  extended: [Route?],
+  right: Choices,
+  limit: Int,
+) -> Bool {
+  routes.size == left.count()
+    and extended.size == right.count()
+    and (every to, best in extended {
+      if best is some(route) {
+        route.previous < routes.size
+          and routes[route.previous] is not none
+          and border_span(left.placement(route.previous), right.placement(to)) <= limit
+      }
+    })
+    and every from, route in routes {
+      every to, best in extended {
+        if route is not none and border_span(left.placement(from), right.placement(to)) <= limit {
+          best is not none
+        }
+      }
+    }
+}
+
+spec fn are_routes_from(start: Size, path: [Choices], routes: [List<Route?>], limit: Int) -> Bool {
+  0 < routes.size <= path.size
+    and start < routes[0].size
+    and routes[0].size == path[0].count()
+    and (every number, route in routes[0] { (route is not none) == (number == start) })
+    and every at in 1..routes.size {
+      crosses(routes[at - 1], path[at - 1], routes[at], path[at], limit)
+    }
+}
+
+spec fn Choices.candidate_of(self, placed: PlacedStripe) -> Int {
+  opaque
+
+  require @offers(placed)
+  claim 0 <= result < @candidates.size and @candidates[result].step == placed.step
+
+  @candidates.find_where(candidate => candidate.step == placed.step) else 0
+}
+
+spec fn Choices.number_of(self, placed: PlacedStripe) -> Int {
+  opaque
+
+  require @offers(placed)
+  claim 0 <= result < @count() and @placement(result) == placed
+
+  @candidate_of(placed) * @stripe.repeat + placed.first_tie
+}
+
+// A route reaches each stripe of any ring that fits, and then its first stripe again.
+proof fn ring_is_reached(
+  start: Size,
+  path: [Choices],
+  routes: [List<Route?>],
+  limit: Int,
+  ring: [PlacedStripe],
+  at: Int,
+  number: Int,
+) {
+  require are_routes_from(start, path, routes, limit), routes.size == path.size, 0 < at < path.size
+  require is_ring_of(ring, path[..path.size - 1], limit), ring[0] == path[0].placement(start)
+  require 0 <= number < path[at].count(),
+    path[at].placement(number) == ring[if at == ring.size { 0 } else { at }]
+  claim routes[at][number] is not none
+  decreases at
+
+  previous = if at == 1 { Int(start) } else { path[at - 1].number_of(ring[at - 1]) }
+  if at > 1 {
+    ring_is_reached(start, path, routes, limit, ring, at - 1, previous)
+  }
+
+  prove span_after(ring, at - 1) <= limit
+  prove routes[at - 1][previous] is not none
+}
+
+// Whether these stripes, listed from right to left, lead up to `end` within the limit.
+spec fn is_traced_back(
+  path: [Choices],
+  end: PlacedStripe,
+  stripes: [PlacedStripe],
+  limit: Int,
+) -> Bool {
+  stripes.size < path.size and every back, placed in stripes {
+    path[path.size - 2 - back].offers(placed)
+      and border_span(placed, if back == 0 { end } else { stripes[back - 1] }) <= limit
+  }
+}
+
+proof fn traced_ring_fits(path: [Choices], stripes: [PlacedStripe], limit: Int) {
+  require stripes.size > 0, path.size == stripes.size + 1
+  require is_traced_back(path, stripes[stripes.size - 1], stripes, limit)
+  claim is_ring_of(stripes.reversed(), path[..stripes.size], limit)
+}
+
+// Sliding all the stripes together, until the first one's first tie is at pick 0, changes no
+// border.
+spec fn slid_to_first_pick(
+  stripes: [PlacedStripe],
+  choices: [Choices],
+  limit: Int,
+) -> List<PlacedStripe> {
+  opaque
+
+  require stripes.size > 0, is_ring_of(stripes, choices, limit)
+  claim is_ring_of(result, choices, limit) and result[0].first_tie == 0
+
+  picks = -stripes[0].first_tie
+  slid = stripes.map(placed => placed.slid(picks))
+  prove every at in 0..stripes.size { span_after(slid, at) == span_after(stripes, at) } by {
+    sliding_keeps_border(
+      stripes[at],
+      stripes[if at + 1 == stripes.size { 0 } else { at + 1 }],
+      picks,
+    )
+  }
+
+  slid
+}
+
+proof fn sliding_keeps_border(left: PlacedStripe, right: PlacedStripe, picks: Int) {
+  claim border_span(left.slid(picks), right.slid(picks)) == border_span(left, right)
+
+  borders.only_the_slide_matters(left, right, left.slid(picks), right.slid(picks))
+}
