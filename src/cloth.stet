@@ -12,7 +12,7 @@ pub data Cloth { threads: List<List<Bool>>, pick_count: Size }
 
 pub type TooLarge {}
 
-spec fn holds_whole_repeats(picks: Int, stripes: [Stripe]) -> Bool {
+pub spec fn holds_whole_repeats(picks: Int, stripes: [Stripe]) -> Bool {
   every stripe in stripes { picks % stripe.repeat == 0 }
 }
 
@@ -23,14 +23,25 @@ pub spec fn is_common_repeat(picks: Int, stripes: [Stripe]) -> Bool {
   }
 }
 
+// Whether every cloth of these stripes has more than 2^48 cells.
+pub spec fn is_too_large(stripes: [Stripe]) -> Bool {
+  every picks: Int {
+    if picks > 0 and holds_whole_repeats(picks, stripes) {
+      stripes.sum(stripe => stripe.width) * picks > 1 << 48
+    }
+  }
+}
+
 // The fewest picks that hold a whole number of every stripe's repeat. It fails if the cloth would
 // have more cells than any memory could hold.
 pub fn common_repeat(stripes: [Stripe]) -> Size {
   claim if succeeds { is_common_repeat(result, stripes) }
+  claim if fails { is_too_large(stripes) }
 
   var picks = 1, threads = 0
   for at, stripe in stripes {
     invariant is_common_repeat(picks, stripes[..at])
+    invariant threads == stripes[..at].sum(done => done.width)
 
     proof lengthening_fits_one_more(picks, stripes, at)
     picks = picks.checked_mul(stripe.repeat / picks.gcd(stripe.repeat)) else fail TooLarge {}
@@ -85,6 +96,7 @@ pub spec fn is_woven_from(cloth: Cloth, stripes: [PlacedStripe]) -> Bool {
 // Weaves the stripes side by side, from left to right.
 pub fn Cloth.of(stripes: [PlacedStripe]) -> Cloth {
   claim if succeeds { is_woven_from(result, stripes) }
+  claim if fails { is_too_large(stripes.map(placed => placed.stripe)) }
   claim if succeeds {
     is_common_repeat(result.pick_count, stripes.map(placed => placed.stripe))
   }

@@ -1,9 +1,12 @@
 // Turns a designer's stripes into a cloth that fits her loom, or says why there's none.
-part proofs/shafts
+part proofs/rejections, proofs/shafts
 
 import ./align
 import ./borders
-import ./cloth { Cloth, common_repeat, has_stripe, is_common_repeat, is_woven_from, threads_before }
+import ./cloth {
+  Cloth, TooLarge, common_repeat, has_stripe, holds_whole_repeats, is_common_repeat, is_woven_from,
+  threads_before,
+}
 import ./spans
 import ./steps
 import ./stripe { PlacedStripe, Stripe, is_arrangement_of }
@@ -33,8 +36,8 @@ pub type Rejection =
   | span_in_stripe(at: Size, span: Int)
   | span_across_border(left: Size, right: Size, span: Int)  // No arrangement has a shorter span.
 
-// A way to set up the loom, whether or not the search would ever consider it.
-pub spec data Draft { stripes: List<PlacedStripe>, cloth: Cloth, threading: Threading }
+// A way to set up the loom, whether or not the search would ever consider it. Only claims use it.
+pub data Draft { stripes: List<PlacedStripe>, cloth: Cloth, threading: Threading }
 
 pub spec fn Draft.weaves(self, stripes: [Stripe]) -> Bool {
   is_arrangement_of(@stripes, stripes)
@@ -42,21 +45,86 @@ pub spec fn Draft.weaves(self, stripes: [Stripe]) -> Bool {
     and is_threaded_for(@threading, @cloth)
 }
 
-pub fn Design.solve(stripes: [Stripe], limits: Limits) -> Design {
+pub spec fn Draft.keeps(self, limits: Limits) -> Bool {
+  spans.keeps_limit(@cloth, limits.max_span) and @threading.lifts.size <= limits.shafts
+}
+
+// Whether all that a rejection tells the designer is so.
+pub spec fn Rejection.is_true_of(self, stripes: [Stripe], limits: Limits) -> Bool {
+  match self {
+    :no_satin_step(at, repeat) => at < stripes.size
+      and stripes[at].repeat == repeat
+      and every step: Int { not stripes[at].allows(step) }
+    :too_few_shafts(needed) => needed > limits.shafts and always_need(stripes, needed)
+    :span_in_stripe(at, span) =>
+      span > limits.max_span and at < stripes.size and span == stripes[at].repeat - 1
+    :span_across_border(left, right, span) => span > limits.max_span
+      and left < stripes.size
+      and right == (left + 1) % stripes.size
+      and is_least_limit(stripes, span, left)
+  }
+}
+
+spec fn always_need(stripes: [Stripe], shafts: Int) -> Bool {
+  every draft: Draft {
+    if draft.weaves(stripes) { draft.threading.lifts.size == shafts }
+  }
+}
+
+spec fn weaves_keep(stripes: [Stripe], max_span: Int) -> Bool {
+  every stripe in stripes { stripe.repeat - 1 <= max_span }
+}
+
+// Whether no lower limit would do, and this one would, with a span that long to the right of
+// `left`.
+spec fn is_least_limit(stripes: [Stripe], span: Int, left: Size) -> Bool {
+  weaves_keep(stripes, span)
+    and align.nothing_fits(stripes, span - 1)
+    and any placed: List<PlacedStripe> {
+      align.fits(placed, stripes, span)
+        and left < placed.size
+        and borders.span_after(placed, left) == span
+    }
+}
+
+pub fn Design.solve(stripes: [Stripe], limits: Limits) -> Design fails Rejection | TooLarge {
   require stripes.size > 0
   claim if succeeds {
     result.limits == limits and is_arrangement_of(result.stripes, stripes)
   }
 
+  // A design is rejected only if no way of weaving it would fit, and the reason given is true.
+  claim every draft: Draft {
+    if fails Rejection and draft.weaves(stripes) { not draft.keeps(limits) }
+  }
+
+  claim if fails Rejection(why) { why.is_true_of(stripes, limits) }
+
+  // The only other refusal is of a grid that no memory could hold.
+  claim every draft: Draft {
+    if fails TooLarge and draft.weaves(stripes) {
+      draft.cloth.threads.size * draft.cloth.pick_count > 1 << 48
+    }
+  }
+
+  proof true_rejections_rule_out_every_draft(stripes, limits)
+  proof every_draft_has_the_stripes_size(stripes)
   _ = common_repeat(stripes)  // Refuses a cloth that's too large, before any work is spent on it.
   if rejection_of_weaves(stripes, limits) is some(rejection) { fail rejection }
   placed =
     align.arrange(stripes, limits.max_span) else fail rejection_at_border(stripes, limits.max_span)
 
-  // The search reasons about stripes and isn't proved, so its answer is measured on the cloth.
+  prove placed.map(chosen => chosen.stripe) == stripes
   cloth = Cloth.of(placed)
   threading = Threading.of(cloth)
   longest_span = spans.longest(cloth)
+
+  // Neither check below can fail. They stay for builds that skip the proofs.
+  prove longest_span <= limits.max_span and threading.lifts.size <= limits.shafts by {
+    borders.weaves_and_borders_decide(cloth, placed, longest_span - 1)
+    prove Draft { stripes: placed, cloth, threading }.weaves(stripes)
+  }
+
   if longest_span > limits.max_span { panic("the search let a long span through") }
   if threading.lifts.size > limits.shafts { panic("the shafts were miscounted") }
 
@@ -65,6 +133,13 @@ pub fn Design.solve(stripes: [Stripe], limits: Limits) -> Design {
 
 // Finds a fault that no choice of steps or alignment could mend.
 fn rejection_of_weaves(stripes: [Stripe], limits: Limits) -> Rejection? {
+  claim if result is some(why) { why.is_true_of(stripes, limits) }
+  claim if result is none {
+    weaves_keep(stripes, limits.max_span) and every draft: Draft {
+      if draft.weaves(stripes) { draft.threading.lifts.size <= limits.shafts }
+    }
+  }
+
   for at, stripe in stripes {
     if stripe.kind.is_scattered and not steps.has_satin(stripe.repeat) {
       return :no_satin_step(at, stripe.repeat)
@@ -80,9 +155,7 @@ fn rejection_of_weaves(stripes: [Stripe], limits: Limits) -> Rejection? {
 // A stripe has a thread tied at each pick of its repeat, and so needs that many shafts. It shares
 // them all with any stripe of the same face and repeat, and none with any other.
 fn shafts_needed(stripes: [Stripe]) -> Int {
-  claim every draft: Draft {
-    if draft.weaves(stripes) { draft.threading.lifts.size == result }
-  }
+  claim always_need(stripes, result)
 
   families = Set.of(stripes.map(stripe => (stripe.kind.face, stripe.repeat))).keys()
   prove every draft: Draft {
@@ -98,10 +171,21 @@ fn shafts_needed(stripes: [Stripe]) -> Int {
 
 // Finds the least limit that would do, and a border that needs all of it.
 fn rejection_at_border(stripes: [Stripe], max_span: Int) -> Rejection {
+  proved require weaves_keep(stripes, max_span), align.nothing_fits(stripes, max_span)
+  claim result is :span_across_border(left, right, span)
+    and span > max_span
+    and left < stripes.size
+    and right == (left + 1) % stripes.size
+    and is_least_limit(stripes, span, left)
+
   var best = align.arrange(stripes, Int.max_value()) else panic("with no limit, any alignment fits")
   var too_short = max_span
   loop {
+    invariant is_arrangement_of(best, stripes)
+    invariant too_short >= max_span and align.nothing_fits(stripes, too_short)
+
     (left, span) = worst_border(best)
+    prove align.fits(best, stripes, span) and not align.fits(best, stripes, too_short)
     if span == too_short + 1 {
       return :span_across_border(left, (left + 1) % stripes.size, span)
     }
@@ -116,10 +200,15 @@ fn rejection_at_border(stripes: [Stripe], max_span: Int) -> Rejection {
 
 // The stripe whose right border has the longest span across it, and that span.
 fn worst_border(stripes: [PlacedStripe]) -> (Size, Int) {
+  claim result.0 < stripes.size and result.1 == borders.span_after(stripes, result.0)
+  claim borders.are_within(stripes, result.1)
+
   crossing = List.filled_by(
     stripes.size,
     at => borders.spans_by_slide(stripes[at], stripes[(at + 1) % stripes.size])[0],
   )
+  prove every placed in stripes { placed.slid(0) == placed }
+  prove every at in 0..stripes.size { borders.span_after(stripes, at) == crossing[at] }
   left = crossing.find_max_by(span => span) else panic("there's at least one stripe")
   (left, crossing[left])
 }
