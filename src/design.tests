@@ -5,6 +5,11 @@ fn solved(text: Str, shafts: Int, max_span: Int) -> Design {
   Design.solve(samples.stripes(text), Limits { shafts, max_span })
 }
 
+fn rejection(text: Str, shafts: Int, max_span: Int) -> Rejection {
+  _ = solved(text, shafts, max_span) catch Rejection(why) { return why }
+  panic("{text} should have been rejected, with {shafts} shafts and a limit of {max_span}")
+}
+
 test "a design may use every shaft and the whole span limit" {
   found = solved("satin:8:16 sateen:8:8 satin:8:8 sateen:8:24", 16, 7)
   expect found.threading.lifts.size == 16 and found.longest_span == 7
@@ -37,6 +42,16 @@ test "the repeat's edge is a border too" {
   expect solved("satin:5:5 plain:2 satin:8:8", 99, 10) fails Rejection.span_across_border(2, 0, 11)
 }
 
+test "a rejection names a weave's fault first, then the shafts, and then a border" {
+  expect rejection("satin:5:5 satin:8:8", 12, 6) == :span_in_stripe(1, 7)
+  expect rejection("satin:5:5 satin:8:8", 12, 7) == :too_few_shafts(13)
+  expect rejection("satin:5:5 satin:8:8", 13, 7) == :span_across_border(0, 1, 11)
+}
+
+test "the largest limits are as good as none" {
+  expect solved("satin:5:5 satin:8:8", Int.max_value(), Int.max_value()).longest_span == 11
+}
+
 // Compares the solver with the model at every span limit that could make a difference.
 fn check_against_model(bands: [Band]) {
   text = bands
@@ -56,15 +71,25 @@ fn check_against_model(bands: [Band]) {
   least = lengths[0]
   shafts = weavings.map(weaving => weaving.shaft_count()).sorted()[0]
 
-  expect solved(text, shafts - 1, least) fails Rejection.too_few_shafts(_)
-  for limit in 1..least {
-    _ = solved(text, shafts, limit) catch Rejection(why) {
-      expect why is :span_in_stripe(_, _)
-        or (why is :span_across_border(_, _, span) and span == least)
-      continue
-    }
+  expect rejection(text, shafts - 1, least) == :too_few_shafts(shafts)
 
-    panic("a limit of {limit} should have been rejected")
+  // A rejection may name any border that needs the least limit, in a best weaving that keeps it.
+  best = scores.map(score => (score.span, score.cost)).sorted()[0]
+  var at_fault = Set<Size>()
+  for at, score in scores {
+    if (score.span, score.cost) != best { continue }
+    for left, span in weavings[at].border_spans(bands) {
+      if span == least { at_fault.add(left) }
+    }
+  }
+
+  for limit in 1..least {
+    why = rejection(text, shafts, limit)
+    if bands.find_where(band => band.repeat - 1 > limit) is some(at) {
+      expect why == :span_in_stripe(at, bands[at].repeat - 1)
+    } else {
+      expect at_fault.any(left => why == :span_across_border(left, (left + 1) % bands.size, least))
+    }
   }
 
   for limit in least..=lengths[lengths.size - 1] {
@@ -95,6 +120,9 @@ table SmallWeave | weave: Str | repeat: Size {
 type ExtraThreads = Int where 0 <= it <= 8
 data SmallBand { kind: SmallWeave, extra: ExtraThreads }
 
+// The model weaves every combination, so a longer ring needs shorter repeats.
+type ShortBand = SmallBand where it.kind.repeat <= 5
+
 fn SmallBand.band(self) -> Band {
   Band { weave: @kind.weave, repeat: @kind.repeat, width: @kind.repeat + @extra }
 }
@@ -104,6 +132,11 @@ fn band(weave: Str, repeat: Size, width: Size) -> Band { Band { weave, repeat, w
 test "any two small stripes match the model" (left: SmallBand, right: SmallBand) {
   set_time_limit(120s)
   check_against_model([left.band(), right.band()])
+}
+
+test "any three stripes with short repeats match the model" (bands: [ShortBand; 3]) {
+  set_time_limit(120s)
+  check_against_model(bands.map(short => short.band()))
 }
 
 test "longer rings match the model" {

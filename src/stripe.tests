@@ -5,6 +5,14 @@ test "a stripe names its weave, repeat and width" {
   expect parse("plain:4") == Stripe { kind: :plain, repeat: 2, width: 4 }
 }
 
+test "any stripe reads back as it's written" (asked: Stripe) {
+  if asked.kind == :plain {
+    expect parse("plain:{asked.width}") == Stripe { ..asked, repeat: 2 }
+  } else {
+    expect parse("{asked.kind.name}:{asked.repeat}:{asked.width}") == asked
+  }
+}
+
 test "each mistake is named" {
   expect parse(each("", "velvet:5:5", ":5:5")) fails :unknown_weave
   expect parse(each("satin", "satin:5", "satin:5:5:2", "plain:2:4")) fails :wrong_form
