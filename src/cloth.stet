@@ -2,7 +2,8 @@
 part proofs/cloth
 
 import ./multiples
-import ./stripe { PlacedStripe, Stripe }
+import ./stripe { PlacedStripe, Stripe, ties_carry_on }
+import ./weave { each_row_has_one_binding_point, is_binding_point }
 
 const addressable_bytes = 1 << 48
 
@@ -91,6 +92,46 @@ pub spec fn has_stripe(cloth: Cloth, placed: PlacedStripe, start: Int) -> Bool {
 pub spec fn is_woven_from(cloth: Cloth, stripes: [PlacedStripe]) -> Bool {
   cloth.threads.size == threads_before(stripes, stripes.size)
     and every at, placed in stripes { has_stripe(cloth, placed, threads_before(stripes, at)) }
+}
+
+// In the woven cloth, any square of one repeat inside a stripe has exactly one binding point in
+// each of its rows and columns. That's where a sateen's thread is up, or any other weave's is down.
+pub proof fn each_repeat_is_bound_once(
+  cloth: Cloth,
+  placed: PlacedStripe,
+  start: Int,
+  left: Int,
+  top: Int,
+) {
+  spec repeat = placed.stripe.repeat
+  spec bound = placed.stripe.kind == :sateen
+
+  require has_stripe(cloth, placed, start)
+  require start <= left <= start + placed.stripe.width - repeat,
+    0 <= top <= cloth.pick_count - repeat
+
+  claim every y in top..top + repeat {
+    has_just_one(cloth.threads[left..left + repeat].map(thread => thread[y]), bound)
+  } by {
+    row_is_bound_once(
+      cloth.threads[left..left + repeat].map(thread => thread[y]),
+      placed,
+      left - start,
+      y,
+    )
+  }
+
+  claim every x in left..left + repeat {
+    has_just_one(cloth.threads[x][top..top + repeat], bound)
+  } by {
+    column_is_bound_once(cloth.threads[x][top..top + repeat], placed, x - start, top)
+  }
+}
+
+spec fn has_just_one(cells: [Bool], side: Bool) -> Bool {
+  cells.has(side) and every a in 0..cells.size {
+    every b in 0..a { not (cells[a] == side and cells[b] == side) }
+  }
 }
 
 // Weaves the stripes side by side, from left to right.

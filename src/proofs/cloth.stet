@@ -39,3 +39,31 @@ proof fn side_by_side(
     prove threads == stripes[..count - 1].flat_map(weave) + weave(stripes[count - 1])
   }
 }
+
+proof fn row_is_bound_once(cells: [Bool], placed: PlacedStripe, from: Int, pick: Int) {
+  require from >= 0, pick >= 0, cells.size == placed.stripe.repeat
+  require every at, cell in cells { cell == placed.rises(from + at, pick) }
+  claim has_just_one(cells, placed.stripe.kind == :sateen)
+
+  onward = PlacedStripe { ..placed, first_tie: placed.tie(from) }.weave()
+  each_row_has_one_binding_point(onward, pick % cells.size)
+  prove every at in 0..cells.size {
+    is_binding_point(onward, at, pick % cells.size)
+      == (cells[at] == (placed.stripe.kind == :sateen))
+  } by {
+    ties_carry_on(placed, from, at)
+  }
+}
+
+proof fn column_is_bound_once(cells: [Bool], placed: PlacedStripe, thread: Int, from: Int) {
+  require from >= 0, thread >= 0, cells.size == placed.stripe.repeat
+  require every at, cell in cells { cell == placed.rises(thread, from + at) }
+  claim has_just_one(cells, placed.stripe.kind == :sateen)
+
+  tied = (placed.tie(thread) - from).floor_mod(cells.size)
+  prove every at, cell in cells { (cell == (placed.stripe.kind == :sateen)) == (at == tied) } by {
+    multiples.same_remainder(from + at, placed.tie(thread), cells.size)
+  }
+
+  prove cells[tied] == (placed.stripe.kind == :sateen)
+}

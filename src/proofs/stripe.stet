@@ -31,7 +31,7 @@ pub proof fn pick_changes_face(placed: PlacedStripe, pick: Int, from: Int) {
 }
 
 // The weave looks the same from any thread, apart from its first tie.
-proof fn ties_carry_on(placed: PlacedStripe, from: Int, further: Int) {
+pub proof fn ties_carry_on(placed: PlacedStripe, from: Int, further: Int) {
   require from >= 0, further >= 0
   claim placed.tie(from + further)
     == (placed.tie(from) + placed.step * further) % placed.stripe.repeat
