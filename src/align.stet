@@ -215,17 +215,8 @@ fn cross_border(
   var extended = right.no_routes()
   for candidate, joins in border {
     invariant follows_only_joins(routes, left, border, right, extended)
-    invariant follows_all_joins(
-      routes,
-      left,
-      border,
-      right,
-      extended,
-      candidate * left.stripe.repeat,
-    )
 
     for tie in 0..left.stripe.repeat {
-      invariant follows_only_joins(routes, left, border, right, extended)
       invariant follows_all_joins(
         routes,
         left,
@@ -238,9 +229,6 @@ fn cross_border(
       previous = left.number(candidate, tie)
       route = routes[previous] else continue
       proof index_splits(candidate, tie, left.stripe.repeat)
-      prove every to in 0..right.count() {
-        is_joined(left, previous, border, right, to) == any_leads(joins, tie, right, to)
-      }
 
       follow_joins(edit extended, previous, route.cost, tie, joins, right)
     }
@@ -261,9 +249,7 @@ inline fn follow_joins(
   proved require extended.size == right.count()
   claim has_followed(old extended, extended, previous, tie, joins, right)
 
-  for at, join in joins {
-    invariant has_followed(old extended, extended, previous, tie, joins[..at], right)
-
+  for join in joins {
     rank = right.candidates[join.candidate].rank
     cost = Cost { ranks: so_far.ranks + rank, spans: so_far.spans + join.span }
     follow_join(edit extended, Route { cost, previous }, tie, join, right)

@@ -144,7 +144,6 @@ fn loose_ends(placed: PlacedStripe, side: Side) -> List<LooseEnd> {
     var length = 1
     proof pick_changes_face(placed, pick, 0)
     while weave.is_raised(outermost + inward * length, pick) == is_raised {
-      invariant 0 < length < placed.stripe.width
       invariant every at in 0..placed.stripe.width {
         if (at - outermost).abs() < length { placed.row(pick)[at] == is_raised }
       }

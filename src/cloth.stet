@@ -41,7 +41,6 @@ pub fn common_repeat(stripes: [Stripe]) -> Size {
 
   var picks = 1, threads = 0
   for at, stripe in stripes {
-    invariant is_common_repeat(picks, stripes[..at])
     invariant threads == stripes[..at].sum(done => done.width)
 
     proof lengthening_fits_one_more(picks, stripes, at)

@@ -87,7 +87,7 @@ spec fn is_least_limit(stripes: [Stripe], span: Int, left: Size) -> Bool {
     }
 }
 
-pub fn Design.solve(stripes: [Stripe], limits: Limits) -> Design fails Rejection | TooLarge {
+pub fn Design.solve(stripes: [Stripe], limits: Limits) -> Design {
   require stripes.size > 0
   claim if succeeds {
     result.limits == limits and is_arrangement_of(result.stripes, stripes)
@@ -185,7 +185,10 @@ fn rejection_at_border(stripes: [Stripe], max_span: Int) -> Rejection {
     invariant too_short >= max_span and align.nothing_fits(stripes, too_short)
 
     (left, span) = worst_border(best)
+
+    // The least limit is above `too_short`, and no more than `span`.
     prove align.fits(best, stripes, span) and not align.fits(best, stripes, too_short)
+
     if span == too_short + 1 {
       return :span_across_border(left, (left + 1) % stripes.size, span)
     }

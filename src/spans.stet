@@ -76,7 +76,6 @@ fn longest_in(line: [Bool]) -> Int {
   var span = 1, start = 0
   for at in 1..2 * line.size {
     invariant 0 <= start < at and at - start <= span and is_loose(line, start, at)
-    invariant has_span_over(line, span - 1)
     invariant start == 0 or side(line, start - 1) != side(line, start)
     invariant every from in 0..at {
       every to in 0..=at {
@@ -105,7 +104,5 @@ pub proof fn span_starts_in_first_repeat(line: [Bool], from: Int, to: Int) {
     prove every at in from - line.size..to - line.size {
       side(line, at) == side(line, at + line.size)
     }
-
-    prove is_loose(line, from - line.size, to - line.size)
   }
 }

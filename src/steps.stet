@@ -126,7 +126,6 @@ fn scatter(repeat: Repeat, step: Size) -> Int {
       nearest = distance
       spec nearest_x = across
       spec nearest_y = along
-      proof both_ways_reach_a_tie(repeat, step, across)
     }
 
     across += 1
@@ -138,7 +137,6 @@ fn scatter(repeat: Repeat, step: Size) -> Int {
     }
   } by {
     no_tie_is_nearer(repeat, step, x, y)
-    if x.abs() >= across { squares_grow(across, x) }
   }
 
   nearest

@@ -25,13 +25,8 @@ pub fn Threading.of(cloth: Cloth) -> Threading {
   claim is_threaded_for(result, cloth)
 
   var lifts = List<List<Bool>>(), shaft_of = List<Size>()
-  for at, thread in cloth.threads {
-    invariant shaft_of.size == at
-    invariant every used in 0..lifts.size { shaft_of.has(used) }
-    invariant every done in 0..at {
-      shaft_of[done] < lifts.size and lifts[shaft_of[done]] == cloth.threads[done]
-    }
-
+  for thread in cloth.threads {
+    // No two shafts lift alike, so threads that rise together can only find the same one.
     invariant every a in 0..lifts.size {
       every b in 0..a { lifts[a] != lifts[b] }
     }

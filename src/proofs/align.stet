@@ -219,8 +219,6 @@ proof fn leads_to_each_period(join: Join, tie: Size, right: Choices, next_tie: I
       to == number
     }
   }
-
-  index_splits(join.candidate, next_tie, right.stripe.repeat)
 }
 
 spec fn is_ring_of(stripes: [PlacedStripe], choices: [Choices], limit: Int) -> Bool {
@@ -314,7 +312,6 @@ proof fn ring_is_reached(
   }
 
   prove span_after(ring, at - 1) <= limit
-  prove routes[at - 1][previous] is not none
 }
 
 // Whether these stripes, listed from right to left, lead up to `end` within the limit.

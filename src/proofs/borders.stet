@@ -70,6 +70,7 @@ pub proof fn only_the_slide_matters(
   require are_slid_alike(left, right, other_left, other_right)
   claim border_span(left, right) == border_span(other_left, other_right)
 
+  // Neither border has a longer span than the other.
   same_rows_meet(left, right, other_left, other_right)
   same_rows_meet(other_left, other_right, left, right)
 }

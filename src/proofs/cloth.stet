@@ -34,10 +34,7 @@ proof fn side_by_side(
 
   decreases count
 
-  if count > 0 {
-    side_by_side(stripes, weave, count - 1)
-    prove threads == stripes[..count - 1].flat_map(weave) + weave(stripes[count - 1])
-  }
+  if count > 0 { side_by_side(stripes, weave, count - 1) }
 }
 
 proof fn row_is_bound_once(cells: [Bool], placed: PlacedStripe, from: Int, pick: Int) {
@@ -61,9 +58,6 @@ proof fn column_is_bound_once(cells: [Bool], placed: PlacedStripe, thread: Int, 
   claim has_just_one(cells, placed.stripe.kind == :sateen)
 
   tied = (placed.tie(thread) - from).floor_mod(cells.size)
-  prove every at, cell in cells { (cell == (placed.stripe.kind == :sateen)) == (at == tied) } by {
-    multiples.same_remainder(from + at, placed.tie(thread), cells.size)
-  }
 
   prove cells[tied] == (placed.stripe.kind == :sateen)
 }

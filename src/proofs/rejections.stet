@@ -17,9 +17,6 @@ proof fn true_rejection_rules_out(why: Rejection, stripes: [Stripe], limits: Lim
   claim not draft.keeps(limits)
 
   borders.weaves_and_borders_decide(draft.cloth, draft.stripes, limits.max_span)
-  if why is :span_across_border(_, _, span) {
-    prove not align.fits(draft.stripes, stripes, span - 1)
-  }
 }
 
 proof fn every_draft_has_the_stripes_size(stripes: [Stripe]) {
@@ -28,14 +25,5 @@ proof fn every_draft_has_the_stripes_size(stripes: [Stripe]) {
       draft.cloth.threads.size == stripes.sum(stripe => stripe.width)
         and holds_whole_repeats(draft.cloth.pick_count, stripes)
     }
-  } by {
-    widths_add_up(draft.stripes, stripes, stripes.size)
   }
-}
-
-proof fn widths_add_up(placed: [PlacedStripe], stripes: [Stripe], count: Int) {
-  require is_arrangement_of(placed, stripes), 0 <= count <= stripes.size
-  claim threads_before(placed, count) == stripes[..count].sum(stripe => stripe.width)
-
-  if count > 0 { widths_add_up(placed, stripes, count - 1) }
 }

@@ -127,9 +127,6 @@ proof fn patterns_lift_differently(a: Pattern, b: Pattern, picks: Size) {
   require a.is_possible(picks), b.is_possible(picks), a.lift(picks) == b.lift(picks)
   claim a == b
 
-  prove every pick in 0..picks { a.rises(pick) == b.rises(pick) }
-  prove a.repeat <= picks and b.repeat <= picks
-
   if a.face != b.face {
     // Of the first four picks, a warp face rises over at least two, and a weft face at most one.
     prove a.rises(0) == b.rises(0) and a.rises(1) == b.rises(1)
@@ -137,7 +134,6 @@ proof fn patterns_lift_differently(a: Pattern, b: Pattern, picks: Size) {
   } else {
     // They agree on their first tie, and on their last.
     prove a.rises(a.tie) == b.rises(a.tie) and a.rises(b.tie) == b.rises(b.tie)
-    prove a.tie == b.tie
     last = picks - min(a.repeat, b.repeat) + a.tie
     prove a.rises(last) == b.rises(last)
     division_is_unique(last, a.repeat, picks / a.repeat - 1, last - picks + a.repeat)

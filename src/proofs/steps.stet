@@ -7,12 +7,6 @@ spec fn nearest_on_thread(repeat: Repeat, step: Int, across: Int) -> Int {
   squared_length(across, if ahead <= repeat - ahead { ahead } else { ahead - repeat })
 }
 
-proof fn both_ways_reach_a_tie(repeat: Repeat, step: Size, across: Int) {
-  require across > 0
-  claim reaches_another_tie(repeat, step, across, step * across % repeat)
-  claim reaches_another_tie(repeat, step, across, step * across % repeat - repeat)
-}
-
 proof fn no_tie_is_nearer(repeat: Repeat, step: Size, x: Int, y: Int) {
   require reaches_another_tie(repeat, step, x, y)
   claim squared_length(x, y)

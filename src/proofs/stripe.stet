@@ -6,12 +6,6 @@ pub proof fn rows_repeat(a: PlacedStripe, p: Int, b: PlacedStripe, q: Int) {
   require a.stripe == b.stripe, a.step == b.step, p >= 0, q >= 0
   require ((p - a.first_tie) - (q - b.first_tie)) % a.stripe.repeat == 0
   claim a.row(p) == b.row(q)
-
-  prove every thread in 0..a.stripe.width { a.rises(thread, p) == b.rises(thread, q) } by {
-    repeat = a.stripe.repeat
-    multiples.same_remainder(a.first_tie + a.step * thread, p, repeat)
-    multiples.same_remainder(b.first_tie + a.step * thread, q, repeat)
-  }
 }
 
 // Any whole repeat's worth of threads has a pick on both faces.
@@ -35,12 +29,4 @@ pub proof fn ties_carry_on(placed: PlacedStripe, from: Int, further: Int) {
   require from >= 0, further >= 0
   claim placed.tie(from + further)
     == (placed.tie(from) + placed.step * further) % placed.stripe.repeat
-
-  start = placed.first_tie + placed.step * from
-  prove placed.first_tie + placed.step * (from + further) == start + placed.step * further
-  multiples.same_remainder(
-    start + placed.step * further,
-    placed.tie(from) + placed.step * further,
-    placed.stripe.repeat,
-  )
 }

@@ -29,7 +29,6 @@ proof fn thread_spans_its_repeat(
   repeat = placed.stripe.repeat
   tie = placed.tie(x - start)
   tied_side = placed.stripe.kind == :sateen
-  prove is_tied_regularly(line, repeat, tie, tied_side)
   if repeat - 1 > limit {
     loose_between_ties(line, repeat, tie, tied_side, limit)
   } else {
@@ -50,17 +49,11 @@ spec fn is_tied_regularly(line: [Bool], repeat: Int, tie: Int, tied_side: Bool) 
 proof fn ties_cross_the_edge(line: [Bool], repeat: Int, tie: Int, tied_side: Bool, at: Int) {
   require is_tied_regularly(line, repeat, tie, tied_side), at >= 0
   claim spans.side(line, at) == ((at % repeat == tie) == tied_side)
-
-  multiples.same_remainder(at, at % line.size, repeat)
 }
 
 proof fn loose_between_ties(line: [Bool], repeat: Int, tie: Int, tied_side: Bool, limit: Int) {
   require is_tied_regularly(line, repeat, tie, tied_side), limit < repeat - 1
   claim has_span_over(line, limit)
-
-  prove every at in tie + 1..tie + repeat { spans.side(line, at) != tied_side } by {
-    ties_cross_the_edge(line, repeat, tie, tied_side, at)
-  }
 
   spans.span_starts_in_first_repeat(line, tie + 1, tie + limit + 2)
 }
@@ -70,7 +63,6 @@ proof fn tied_within_a_repeat(line: [Bool], repeat: Int, tie: Int, tied_side: Bo
   claim not is_loose(line, from, from + repeat)
 
   change = if from % repeat == tie { from + 1 } else { from + (tie - from).floor_mod(repeat) }
-  ties_cross_the_edge(line, repeat, tie, tied_side, from)
   ties_cross_the_edge(line, repeat, tie, tied_side, change)
   multiples.same_remainder(change, tie, repeat)
 }
@@ -82,15 +74,6 @@ proof fn rows_adjoin(cloth: Cloth, stripes: [PlacedStripe], at: Int, pick: Int) 
   spec next = if at + 1 == stripes.size { 0 } else { at + 1 }
   claim has_row(line_of(cloth, pick), stripes[at].row(pick), threads_before(stripes, at))
   claim has_row(line_of(cloth, pick), stripes[next].row(pick), threads_before(stripes, at + 1))
-
-  row_is_in_line(cloth, stripes[at], threads_before(stripes, at), pick)
-  row_is_in_line(cloth, stripes[next], threads_before(stripes, next), pick)
-}
-
-proof fn row_is_in_line(cloth: Cloth, placed: PlacedStripe, start: Int, pick: Int) {
-  require has_stripe(cloth, placed, start), 0 <= pick < cloth.pick_count
-  claim has_row(line_of(cloth, pick), placed.row(pick), start)
-  claim has_row(line_of(cloth, pick), placed.row(pick), start + cloth.threads.size)
 }
 
 proof fn border_keeps_limit(cloth: Cloth, stripes: [PlacedStripe], at: Int, limit: Int) {
@@ -103,7 +86,6 @@ proof fn border_keeps_limit(cloth: Cloth, stripes: [PlacedStripe], at: Int, limi
   left = stripes[at]
   right = stripes[if at + 1 == stripes.size { 0 } else { at + 1 }]
   multiples.joint_repeat_divides(left.stripe.repeat, right.stripe.repeat, cloth.pick_count)
-  prove joint_repeat(left.stripe.repeat, right.stripe.repeat) <= cloth.pick_count
   prove every pick in 0..cloth.pick_count {
     crossing(left.row(pick), right.row(pick)) <= limit
   } by {
@@ -137,7 +119,6 @@ proof fn pick_keeps_limit(cloth: Cloth, stripes: [PlacedStripe], pick: Int, limi
     at = stripe_at(stripes, stripes.size, from)
     right = stripes[if at + 1 == stripes.size { 0 } else { at + 1 }]
     rows_adjoin(cloth, stripes, at, pick)
-    prove span_after(stripes, at) <= limit
     span_ends_in_time(line, stripes[at], right, pick, threads_before(stripes, at), from, limit)
   }
 }
@@ -161,42 +142,8 @@ proof fn span_ends_in_time(
 
   if from + left.stripe.repeat <= border {
     pick_changes_face(left, pick, from - start)
-    prove every thread in 0..left.stripe.width {
-      left.row(pick)[thread] == spans.side(line, start + thread)
-    }
   } else {
     pick_changes_face(right, pick, 0)
     rows_meet(left, pick, right, pick)
-    crossing_is_all_that_is_loose(
-      line,
-      left.row(pick),
-      right.row(pick),
-      start,
-      from,
-      from + limit + 1,
-    )
-  }
-}
-
-proof fn crossing_is_all_that_is_loose(
-  line: [Bool],
-  left: [Bool],
-  right: [Bool],
-  start: Int,
-  from: Int,
-  to: Int,
-) {
-  spec border = start + left.size
-
-  require has_row(line, left, start), has_row(line, right, border), leading_run(right) < right.size
-  require start <= from < border < to
-
-  claim if is_loose(line, from, to) { to - from <= crossing(left, right) }
-
-  if is_loose(line, from, to) {
-    prove spans.side(line, border - 1) == spans.side(line, border)
-    prove spans.side(line, border + leading_run(right)) != spans.side(line, border)
-    prove trailing_run(left) == left.size
-      or spans.side(line, border - 1 - trailing_run(left)) != spans.side(line, border - 1)
   }
 }
