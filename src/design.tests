@@ -42,6 +42,13 @@ test "the repeat's edge is a border too" {
   expect solved("satin:5:5 plain:2 satin:8:8", 99, 10) fails Rejection.span_across_border(2, 0, 11)
 }
 
+test "a rejection doesn't blame a border that could do better" {
+  // The two satins can meet within the limit, and it's the twill that no alignment helps.
+  expect rejection("plain:2 satin:13:13 satin:13:13 twill:13:13", 99, 12)
+    == :span_across_border(2, 3, 18)
+  expect rejection("satin:13:13 twill:13:13 satin:8:8", 99, 12) == :span_across_border(1, 2, 19)
+}
+
 test "a rejection names a weave's fault first, then the shafts, and then a border" {
   expect rejection("satin:5:5 satin:8:8", 12, 6) == :span_in_stripe(1, 7)
   expect rejection("satin:5:5 satin:8:8", 12, 7) == :too_few_shafts(13)
