@@ -61,7 +61,8 @@ pub spec fn Rejection.is_true_of(self, stripes: [Stripe], limits: Limits) -> Boo
     :span_across_border(left, right, span) => span > limits.max_span
       and left < stripes.size
       and right == (left + 1) % stripes.size
-      and is_least_limit(stripes, span, left)
+      and is_least_limit(stripes, span)
+      and is_unavoidable(stripes, left, span)
   }
 }
 
@@ -75,16 +76,20 @@ spec fn weaves_keep(stripes: [Stripe], max_span: Int) -> Bool {
   every stripe in stripes { stripe.repeat - 1 <= max_span }
 }
 
-// Whether no lower limit would do, and this one would, with a span that long to the right of
-// `left`.
-spec fn is_least_limit(stripes: [Stripe], span: Int, left: Size) -> Bool {
+// Whether this limit would do, and no lower one would.
+spec fn is_least_limit(stripes: [Stripe], span: Int) -> Bool {
   weaves_keep(stripes, span)
     and align.nothing_fits(stripes, span - 1)
-    and any placed: List<PlacedStripe> {
-      align.fits(placed, stripes, span)
-        and left < placed.size
-        and borders.span_after(placed, left) == span
-    }
+    and any placed: List<PlacedStripe> { align.fits(placed, stripes, span) }
+}
+
+// Whether every arrangement has a span at least this long across the stripe's right border.
+spec fn is_unavoidable(stripes: [Stripe], left: Int, span: Int) -> Bool {
+  require 0 <= left < stripes.size
+
+  every placed: List<PlacedStripe> {
+    if is_arrangement_of(placed, stripes) { borders.span_after(placed, left) >= span }
+  }
 }
 
 pub fn Design.solve(stripes: [Stripe], limits: Limits) -> Design {
@@ -176,7 +181,8 @@ fn rejection_at_border(stripes: [Stripe], max_span: Int) -> Rejection {
     and span > max_span
     and left < stripes.size
     and right == (left + 1) % stripes.size
-    and is_least_limit(stripes, span, left)
+    and is_least_limit(stripes, span)
+    and is_unavoidable(stripes, left, span)
 
   var best = align.arrange(stripes, Int.max_value()) else panic("with no limit, any alignment fits")
   var too_short = max_span
