@@ -20,5 +20,5 @@
 - The grid has as many picks as the least common multiple of the repeats, and the first stripe's first thread is tied at pick 1.
 - Steps of equal scatter share a rank, and are listed from the smallest. The same command always gives the same design.
 - Shafts are numbered in the order that the threads first need them.
-- A rejection names only the first fault found: a stripe's own weave, then the shafts, then the borders. One for a border gives the least limit that would be accepted.
+- A rejection names only the first fault found: a stripe's own weave, then the shafts, then the borders. One for a border gives the least limit that would be accepted, and names the first border that needs that limit however it's arranged. If there's none, it says "one of the borders".
 - A grid of more than 2^48 cells, which no memory could hold, is refused with exit code 2.

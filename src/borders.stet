@@ -5,7 +5,7 @@ part proofs/borders, proofs/woven_spans
 import ./cloth { Cloth, has_stripe, is_woven_from, stripe_at, threads_before }
 import ./multiples { joint_repeat }
 import ./spans { has_span_over, is_loose, keeps_limit }
-import ./stripe { PlacedStripe, pick_changes_face, rows_repeat }
+import ./stripe { PlacedStripe, Stripe, pick_changes_face, rows_repeat }
 
 // The part of a pick's span that lies inside a stripe, up against its side.
 data LooseEnd { is_raised: Bool, length: Int }
@@ -126,6 +126,49 @@ pub fn spans_by_slide(left: PlacedStripe, right: PlacedStripe) -> List<Int> {
     proof longest_crossing_is_border_span(left, right, slide, longest)
     longest
   })
+}
+
+// The shortest that any steps and alignment can make the longest span across the border.
+pub fn least_span(left: Stripe, right: Stripe) -> Int {
+  claim every before: PlacedStripe {
+    every after: PlacedStripe {
+      if before.stripe == left
+          and left.allows(before.step)
+          and after.stripe == right
+          and right.allows(after.step) {
+        result <= border_span(before, after)
+      }
+    }
+  }
+
+  befores = left.with_each_step()
+  afters = right.with_each_step()
+  least = befores.flat_map(before => afters.map(after => least_by_sliding(before, after))).min()
+    else panic("each stripe has a step")
+  prove every a in befores {
+    every b in afters { least <= least_by_sliding(a, b) }
+  }
+
+  least
+}
+
+fn least_by_sliding(left: PlacedStripe, right: PlacedStripe) -> Int {
+  claim every before: PlacedStripe {
+    every after: PlacedStripe {
+      if before.stripe == left.stripe
+          and before.step == left.step
+          and after.stripe == right.stripe
+          and after.step == right.step {
+        result <= border_span(before, after)
+      }
+    }
+  } by {
+    gap = (after.first_tie - before.first_tie) - (right.first_tie - left.first_tie)
+    slide = gap.floor_mod(left.stripe.repeat.gcd(right.stripe.repeat))
+    only_the_slide_matters(before, after, left, right.slid(slide))
+  }
+
+  spans_by_slide(left, right).min() else panic("there's at least one slide")
 }
 
 // One loose end for each pick of the stripe's repeat.

@@ -34,7 +34,8 @@ pub type Rejection =
   | no_satin_step(at: Size, repeat: Int)
   | too_few_shafts(needed: Int)
   | span_in_stripe(at: Size, span: Int)
-  | span_across_border(left: Size, right: Size, span: Int)  // No arrangement has a shorter span.
+  | span_across_border(left: Size, right: Size, span: Int)  // No arrangement does better there.
+  | span_across_some_border(span: Int)  // Each border can do better, but not all at once.
 
 // A way to set up the loom, whether or not the search would ever consider it. Only claims use it.
 pub data Draft { stripes: List<PlacedStripe>, cloth: Cloth, threading: Threading }
@@ -63,6 +64,7 @@ pub spec fn Rejection.is_true_of(self, stripes: [Stripe], limits: Limits) -> Boo
       and right == (left + 1) % stripes.size
       and is_least_limit(stripes, span)
       and is_unavoidable(stripes, left, span)
+    :span_across_some_border(span) => span > limits.max_span and is_least_limit(stripes, span)
   }
 }
 
@@ -116,8 +118,7 @@ pub fn Design.solve(stripes: [Stripe], limits: Limits) -> Design {
   proof every_draft_has_the_stripes_size(stripes)
   _ = common_repeat(stripes)  // Refuses a cloth that's too large, before any work is spent on it.
   if rejection_of_weaves(stripes, limits) is some(rejection) { fail rejection }
-  placed =
-    align.arrange(stripes, limits.max_span) else fail rejection_at_border(stripes, limits.max_span)
+  placed = align.arrange(stripes, limits.max_span) else fail rejection_at_border(stripes, limits)
 
   prove placed.map(chosen => chosen.stripe) == stripes
   cloth = Cloth.of(placed)
@@ -174,15 +175,29 @@ fn shafts_needed(stripes: [Stripe]) -> Int {
   families.sum(((_, repeat)) => repeat)
 }
 
-// Finds the least limit that would do, and a border that needs all of it.
-fn rejection_at_border(stripes: [Stripe], max_span: Int) -> Rejection {
+// Gives the least limit that would do, and the first border, if any, that always needs all of it.
+fn rejection_at_border(stripes: [Stripe], limits: Limits) -> Rejection {
+  proved require weaves_keep(stripes, limits.max_span), align.nothing_fits(stripes, limits.max_span)
+  claim result.is_true_of(stripes, limits)
+
+  at_best = List.filled_by(stripes.size, left => unavoidable_span(stripes, left))
+  span = least_limit(stripes, limits.max_span)
+  if stripes.size == 1 { return :span_across_border(0, 0, span) }  // It's the only border.
+  left = at_best.find(span) else return :span_across_some_border(span)
+  :span_across_border(left, (left + 1) % stripes.size, span)
+}
+
+// The best that a stripe's right border could do, if each side were placed just to suit it.
+fn unavoidable_span(stripes: [Stripe], left: Size) -> Int {
+  require left < stripes.size
+  claim is_unavoidable(stripes, left, result)
+
+  borders.least_span(stripes[left], stripes[(left + 1) % stripes.size])
+}
+
+fn least_limit(stripes: [Stripe], max_span: Int) -> Int {
   proved require weaves_keep(stripes, max_span), align.nothing_fits(stripes, max_span)
-  claim result is :span_across_border(left, right, span)
-    and span > max_span
-    and left < stripes.size
-    and right == (left + 1) % stripes.size
-    and is_least_limit(stripes, span)
-    and is_unavoidable(stripes, left, span)
+  claim result > max_span and is_least_limit(stripes, result)
 
   var best = align.arrange(stripes, Int.max_value()) else panic("with no limit, any alignment fits")
   var too_short = max_span
@@ -190,14 +205,12 @@ fn rejection_at_border(stripes: [Stripe], max_span: Int) -> Rejection {
     invariant is_arrangement_of(best, stripes)
     invariant too_short >= max_span and align.nothing_fits(stripes, too_short)
 
-    (left, span) = worst_border(best)
+    span = longest_border_span(best)
 
     // The least limit is above `too_short`, and no more than `span`.
     prove align.fits(best, stripes, span) and not align.fits(best, stripes, too_short)
 
-    if span == too_short + 1 {
-      return :span_across_border(left, (left + 1) % stripes.size, span)
-    }
+    if span == too_short + 1 { return span }
 
     halfway = (too_short + span) / 2
     match align.arrange(stripes, halfway) {
@@ -207,10 +220,8 @@ fn rejection_at_border(stripes: [Stripe], max_span: Int) -> Rejection {
   }
 }
 
-// The stripe whose right border has the longest span across it, and that span.
-fn worst_border(stripes: [PlacedStripe]) -> (Size, Int) {
-  claim result.0 < stripes.size and result.1 == borders.span_after(stripes, result.0)
-  claim borders.are_within(stripes, result.1)
+fn longest_border_span(stripes: [PlacedStripe]) -> Int {
+  claim borders.are_within(stripes, result) and not borders.are_within(stripes, result - 1)
 
   crossing = List.filled_by(
     stripes.size,
@@ -218,6 +229,5 @@ fn worst_border(stripes: [PlacedStripe]) -> (Size, Int) {
   )
   prove every placed in stripes { placed.slid(0) == placed }
   prove every at in 0..stripes.size { borders.span_after(stripes, at) == crossing[at] }
-  left = crossing.find_max_by(span => span) else panic("there's at least one stripe")
-  (left, crossing[left])
+  crossing.max() else panic("there's at least one stripe")
 }

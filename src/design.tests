@@ -49,6 +49,11 @@ test "a rejection doesn't blame a border that could do better" {
   expect rejection("satin:13:13 twill:13:13 satin:8:8", 99, 12) == :span_across_border(1, 2, 19)
 }
 
+test "no border is blamed if each could do better at another's cost" {
+  expect rejection("plain:2 plain:3", 2, 1) == :span_across_some_border(2)
+  expect rejection("twill:8:8 satin:8:8", 8, each(7..11)) == :span_across_some_border(11)
+}
+
 test "a rejection names a weave's fault first, then the shafts, and then a border" {
   expect rejection("satin:5:5 satin:8:8", 12, 6) == :span_in_stripe(1, 7)
   expect rejection("satin:5:5 satin:8:8", 12, 7) == :too_few_shafts(13)
@@ -69,9 +74,10 @@ fn check_against_model(bands: [Band]) {
     })
     .join(" ")
   weavings = model.all_weavings(bands)
-  scores = weavings.map(weaving => Score {
-    span: weaving.longest_span(),
-    cost: (weaving.ranks, weaving.border_spans(bands).sum()),
+  crossings = weavings.map(weaving => weaving.border_spans(bands))
+  scores = List.filled_by(weavings.size, at => Score {
+    span: weavings[at].longest_span(),
+    cost: (weavings[at].ranks, crossings[at].sum()),
   })
 
   lengths = scores.map(score => score.span).sorted()
@@ -80,22 +86,18 @@ fn check_against_model(bands: [Band]) {
 
   expect rejection(text, shafts - 1, least) == :too_few_shafts(shafts)
 
-  // A rejection may name any border that needs the least limit, in a best weaving that keeps it.
-  best = scores.map(score => (score.span, score.cost)).sorted()[0]
-  var at_fault = Set<Size>()
-  for at, score in scores {
-    if (score.span, score.cost) != best { continue }
-    for left, span in weavings[at].border_spans(bands) {
-      if span == least { at_fault.add(left) }
-    }
-  }
+  // A border is to blame if it needs the least limit in every weaving.
+  at_fault =
+    List.filled_by(bands.size, left => crossings.all(spans => spans[left] >= least)).find(true)
 
   for limit in 1..least {
     why = rejection(text, shafts, limit)
     if bands.find_where(band => band.repeat - 1 > limit) is some(at) {
       expect why == :span_in_stripe(at, bands[at].repeat - 1)
+    } else if at_fault is some(left) {
+      expect why == :span_across_border(left, (left + 1) % bands.size, least)
     } else {
-      expect at_fault.any(left => why == :span_across_border(left, (left + 1) % bands.size, least))
+      expect why == :span_across_some_border(least)
     }
   }
 

@@ -108,5 +108,8 @@ pub fn reason(rejection: Rejection, limits: Limits) -> Text {
       "at best, a loose span of {span} runs from stripe {left + 1}{edge} into stripe {right + 1}, "
         + "and the limit is {limits.max_span}"
     }
+    :span_across_some_border(span) =>
+      "at best, a loose span of {span} runs across one of the borders, "
+        + "and the limit is {limits.max_span}"
   }
 }

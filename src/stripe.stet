@@ -61,6 +61,18 @@ pub fn Stripe.steps_by_rank(self) -> List<List<Size>> {
 pub data PlacedStripe { stripe: Stripe, step: Size, first_tie: Int }
   where 0 < step < stripe.repeat, step.gcd(stripe.repeat) == 1, 0 <= first_tie < stripe.repeat
 
+// The stripe with each step that it may use, and its first tie at pick 0.
+pub fn Stripe.with_each_step(self) -> List<PlacedStripe> {
+  claim every step: Size {
+    if @allows(step) {
+      any placed in result { placed.stripe == self and placed.step == step }
+    }
+  }
+
+  @steps_by_rank()
+    .flat_map(equals => equals.map(step => PlacedStripe { stripe: self, step, first_tie: 0 }))
+}
+
 pub fn PlacedStripe.weave(self) -> Weave {
   claim result.repeat == @stripe.repeat
   claim every thread: Size {
