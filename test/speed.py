@@ -1,6 +1,8 @@
 #!/usr/bin/env python3
 """Checks that a design which needs a full search is still answered promptly."""
 import os
+import random
+import re
 import subprocess
 
 # Each design takes a second or two, so this leaves room for a slow machine.
@@ -14,3 +16,16 @@ def run(stripes, max_span):
 
 result = run(["satin:47:47", "sateen:47:47"] * 4 + ["satin:47:47", "satin:43:43"], 46)
 assert "a loose span of 88 runs from stripe 9 into stripe 10" in result.stderr, result.stderr
+
+# A prime repeat has the most steps, and a twill among its satins calls for the low-ranked ones.
+# Each ring is timed as it's rejected, and again as it's solved at the least limit.
+rng = random.Random(1)
+for _ in range(6):
+    kinds = ["twill", *rng.choices(["satin", "sateen"], k=9)]
+    rng.shuffle(kinds)
+    ring = [f"{kind}:47:{rng.randrange(47, 94)}" for kind in kinds]
+    print(*ring)
+    result = run(ring, 46)
+    if needed := re.search(r"at best, a loose span of (\d+)", result.stderr):
+        result = run(ring, needed[1])
+    assert result.returncode == 0, result.stderr
