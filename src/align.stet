@@ -25,7 +25,8 @@ data Cost { ranks: Int = 0, spans: Int = 0 }
 
 Cost is Ordered
 
-// The cheapest way found to a placement, and the placement before it.
+// The cheapest way found to a placement, and the placement before it. A placement's own rank is
+// counted as the route leaves it.
 data Route { cost: Cost, previous: Size }
 data Ring { cost: Cost, stripes: List<PlacedStripe> }
 
@@ -216,7 +217,11 @@ fn cross_border(
   for candidate, joins in border {
     invariant follows_only_joins(routes, left, border, right, extended)
 
+    // Once every placement has a route, most of the later candidates can't improve on any of them.
+    to_beat = highest_cost(extended)
+    rank = left.candidates[candidate].rank
     for tie in 0..left.stripe.repeat {
+      invariant to_beat is none or every best in extended { best is not none }
       invariant follows_all_joins(
         routes,
         left,
@@ -230,11 +235,26 @@ fn cross_border(
       route = routes[previous] else continue
       proof index_splits(candidate, tie, left.stripe.repeat)
 
-      follow_joins(edit extended, previous, route.cost, tie, joins, right)
+      so_far = Cost { ..route.cost, ranks: route.cost.ranks + rank }
+      if to_beat is some(highest) and so_far >= highest { continue }
+      follow_joins(edit extended, previous, so_far, tie, joins, right)
     }
   }
 
   extended
+}
+
+// This is none until every placement has been reached.
+fn highest_cost(routes: [Route?]) -> Cost? {
+  claim result is none or every route in routes { route is not none }
+
+  var highest = Cost {}
+  for route in routes {
+    cost = (try route).cost
+    if cost > highest { highest = cost }
+  }
+
+  highest
 }
 
 // Extends the route to one placement along each of its joins, unless a route as cheap is known.
@@ -250,8 +270,7 @@ inline fn follow_joins(
   claim has_followed(old extended, extended, previous, tie, joins, right)
 
   for join in joins {
-    rank = right.candidates[join.candidate].rank
-    cost = Cost { ranks: so_far.ranks + rank, spans: so_far.spans + join.span }
+    cost = Cost { ..so_far, spans: so_far.spans + join.span }
     follow_join(edit extended, Route { cost, previous }, tie, join, right)
   }
 }

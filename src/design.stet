@@ -180,8 +180,10 @@ fn rejection_at_border(stripes: [Stripe], limits: Limits) -> Rejection {
   proved require weaves_keep(stripes, limits.max_span), align.nothing_fits(stripes, limits.max_span)
   claim result.is_true_of(stripes, limits)
 
+  // The worst border usually sets the least limit, so starting from there saves most of the search.
   at_best = List.filled_by(stripes.size, left => unavoidable_span(stripes, left))
-  span = least_limit(stripes, limits.max_span)
+  worst = at_best.max() else panic("there's at least one stripe")
+  span = least_limit(stripes, max(limits.max_span, worst - 1))
   if stripes.size == 1 { return :span_across_border(0, 0, span) }  // It's the only border.
   left = at_best.find(span) else return :span_across_some_border(span)
   :span_across_border(left, (left + 1) % stripes.size, span)
