@@ -179,3 +179,7 @@ test "a lower-ranked step is used only where it saves the design" {
   expect solved("satin:11:11 twill:11:11", 11, 20).stripes[0].step is 3 | 4 | 7 | 8
   check_against_model([band("satin", 11, each(11, 12, 16)), band("twill", 11, 11)])
 }
+
+test "among lower-ranked steps too, scatter counts for more than clean borders" {
+  check_against_model([band("satin", 13, 13), band("twill", 13, 13)])
+}

@@ -84,6 +84,10 @@ test "a rejected design prints only its reason, and exits with 1" with scenarios
       "at best, a loose span of 2 runs from stripe 1 across the repeat's edge "
         + "into stripe 1, and the limit is 1"
     )
+    expect run_command("--shafts 16 --max-span 10 satin:5:5 plain:2 satin:8:8") == rejection(
+      "at best, a loose span of 11 runs from stripe 3 across the repeat's edge "
+        + "into stripe 1, and the limit is 10"
+    )
     expect run_command("--shafts 2 --max-span 1 plain:2 plain:3")
       == rejection("at best, a loose span of 2 runs across one of the borders, and the limit is 1")
   })

@@ -29,3 +29,8 @@ expect_text err 'a loose span of 8'
 
 expect_exit 2 "$PROGRAM" --shafts 16 --max-span 7 velvet:8:8
 expect_text err 'stripe 1: the weave has to be'
+
+# A draft that couldn't be written mustn't look like a success.
+if [ -c /dev/full ]; then
+  expect_exit 101 sh -c '"$PROGRAM" --shafts 5 --max-span 4 satin:5:5 > /dev/full'
+fi
