@@ -215,8 +215,6 @@ fn cross_border(
 
   var extended = right.no_routes()
   for candidate, joins in border {
-    invariant follows_only_joins(routes, left, border, right, extended)
-
     // Once every placement has a route, most of the later candidates can't improve on any of them.
     to_beat = highest_cost(extended)
     rank = left.candidates[candidate].rank
@@ -292,7 +290,6 @@ inline fn follow_join(
   }
 
   for next_tie in (tie + join.slide) % join.period..right.stripe.repeat by join.period {
-    invariant extended.size == old extended.size
     invariant every to, best in extended {
       best == (old extended)[to] or (best == route and join.leads(tie, right, to))
     }

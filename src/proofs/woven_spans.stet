@@ -64,7 +64,6 @@ proof fn tied_within_a_repeat(line: [Bool], repeat: Int, tie: Int, tied_side: Bo
 
   change = if from % repeat == tie { from + 1 } else { from + (tie - from).floor_mod(repeat) }
   ties_cross_the_edge(line, repeat, tie, tied_side, change)
-  multiples.same_remainder(change, tie, repeat)
 }
 
 // Each pick runs through a stripe, and straight on through the next one.
