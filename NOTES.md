@@ -1,12 +1,7 @@
 # Notes
 
 ## Open questions
-- **May a stripe be narrower than its repeat?** Taken as no, since some of its rows would then have no binding point. Any greater width will do, whole repeats or not. So a pinstripe such as `sateen:8:4` is refused.
-- **Which are the "several weaves"?** Taken as satin, sateen (its reverse face), twill and plain weave. Satins of 4 and 6 have no fixed step that scatters, so they're rejected, and no irregular satin is put in their place.
-- **Are the sides of the grid "repeat edges"?** Taken as yes: the stripes repeat across the loom, so the last one borders the first. So `satin:8:20` by itself needs a limit of 11, where a single panel would need 7. Selvedges are left to the weaver.
-- **What if the best scatter breaks the span limit?** A lower-ranked step is used if that saves the design, and the output shows its rank.
-- **Are 1 and the repeat less 1 satin steps?** They share no factor with the repeat, but they make a twill, so they're neither ranked nor used for a satin.
-- **How large a grid is worth printing?** The spec sets no limit, so any that might fit in memory is tried. Satins of 5, 7, 8, 9, 11, 13 and 17 together make 6 million picks, and take 2.5 GB.
+None.
 
 ## Rules that must always hold
 1. Within a satin repeat, every row and every column has exactly one binding point.
@@ -15,12 +10,26 @@
 4. Each thread is on one shaft, and threads share a shaft only when they always rise together.
 5. My design never needs more shafts than my loom has.
 6. My design is rejected only if no choice of steps and alignment would fit.
+7. Threading my loom and following the lift plan, or the tie-up and treadling, weaves exactly the printed grid, whether I read them from the screen or the file.
+8. I never need more treadles than my loom has, no shaft is tied to both feet, and I'm rejected for treadles only if neither one foot nor any split would fit.
+9. A rejection or a command-line mistake leaves my file as it was, or absent.
 
 ## Other rules
+- A stripe narrower than its repeat, such as `sateen:8:4`, is refused. Any greater width will do, whole repeats or not.
+- The weaves are satin, sateen, twill and plain. Satins of 4 and 6 have no fixed step that scatters, so they're rejected, and no irregular satin is put in their place.
+- The grid's sides join, so the last stripe borders the first, and `satin:8:20` by itself needs a limit of 11. Selvedges are left to the weaver.
+- A lower-ranked step is used if that saves the design, and the output shows its rank.
+- The steps 1 and the repeat less 1 make a twill, so they're neither ranked nor used for a satin.
 - A span's length is the number of yarns that it passes over or under, so a satin of 8 has spans of 7. A span of exactly the limit is allowed.
 - Distances take threads and picks to be equally spaced.
 - The grid has as many picks as the least common multiple of the repeats, and the first stripe's first thread is tied at pick 1.
 - Steps of equal scatter share a rank, and are listed from the smallest. The same command always gives the same design.
 - Shafts are numbered in the order that the threads first need them.
-- A rejection names only the first fault found: a stripe's own weave, then the shafts, then the borders. One for a border gives the least limit that would be accepted, and names the first border that needs that limit however it's arranged. If there's none, it says "one of the borders".
-- A grid of more than 2^48 cells, which no memory could hold, is refused with exit code 2, before any other fault is looked for.
+- A rejection names only the first fault found: a stripe's own weave, then the shafts, then the treadles, then the borders. One for a border gives the least limit that would be accepted, and names the first border that needs that limit however it's arranged. If there's none, it says "one of the borders".
+- A grid of more than 2^48 cells, which no memory could hold, is refused with exit code 2, before any other fault is looked for. There's no lower cap.
+- `--lift-plan`, `--treadles` and `--wif` never change the design that's chosen.
+- If the loom has a treadle for each different set of raised shafts, one is pressed at a time, even where two feet would need fewer.
+- Otherwise each whole stripe goes to one foot: stripe 1 to the left, at least one to the right, and stripes that share shafts to the same. The split with the fewest treadles is taken. On a tie, it's the one that gives the left foot the first stripe where they differ.
+- Treadles are numbered in the order that the picks first need them, all the left foot's first. Each line's shafts or treadles are listed in ascending order.
+- A rejection for treadles gives the fewest that would do, by one foot or two.
+- The WIF file has no blank lines, and each line ends with a line feed. It's saved before the draft is printed, so it stays if the printing then fails.
