@@ -137,6 +137,16 @@ pub fn Design.solve(stripes: [Stripe], limits: Limits) -> Design {
   Design { limits, stripes: placed, cloth, threading, longest_span }
 }
 
+// One pick's line of the lift plan. Raising these shafts weaves that row of the cloth.
+pub fn Design.shafts_up(self, pick: Size) -> List<Size> {
+  require pick < @cloth.pick_count
+  claim every thread, shaft in @threading.shaft_of {
+    result.has(shaft) == @cloth.threads[thread][pick]
+  }
+
+  @threading.shafts_up(pick)
+}
+
 // Finds a fault that no choice of steps or alignment could mend.
 fn rejection_of_weaves(stripes: [Stripe], limits: Limits) -> Rejection? {
   claim if result is some(why) { why.is_true_of(stripes, limits) }

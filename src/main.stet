@@ -13,6 +13,8 @@ data Options {
   shafts: Positive,
   // the most yarns that a loose span may pass over or under
   max_span: Positive,
+  // print each pick's raised shafts, for a table or dobby loom
+  lift_plan: Bool,
   // satin:REPEAT:THREADS, or the same with sateen or twill, or plain:THREADS
   stripes: Operands,
 }
@@ -59,6 +61,6 @@ fn main() -> u8 {
     }
   }
 
-  Console.print(report.draft(design))
+  Console.print(report.draft(design, with_lift_plan: options.lift_plan))
   0
 }

@@ -65,6 +65,30 @@ test "each satin repeat is ranked once" with scenarios {
   })
 }
 
+// Checks that the options leave the draft as it was, but for this ending in place of its last line.
+fn check_ending(command: Str, options: Str, ending: Str) {
+  (sections, _) = run_command(command).stdout.cut_text("Uses ")
+  expect run_command("{options} {command}") == CommandResult { stdout: sections + ending }
+}
+
+test "a lift plan follows the shafts" with scenarios {
+  ending = """
+    Lift plan
+    pick  shafts up
+       1  2 3 4 5 10
+       2  1 2 3 5 7
+       3  1 3 4 5 9
+       4  1 2 3 4 6
+       5  1 2 4 5 8
+
+    Uses 10 of 12 shafts. The longest loose span is 4, and the limit is 5.
+
+    """
+  with_tool(() => {
+    check_ending("--shafts 12 --max-span 5 satin:5:10 sateen:5:5", "--lift-plan", ending)
+  })
+}
+
 fn rejection(reason: Str) -> CommandResult {
   CommandResult { exit_code: 1, stderr: "satin: rejected: {reason}\n" }
 }

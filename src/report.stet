@@ -5,16 +5,13 @@ import ./steps
 import ./stripe { PlacedStripe }
 import ./threading { Threading }
 
-// The steps, the stripes, the cloth grid and the shafts.
-pub fn draft(design: Design) -> Text {
+// The steps, the stripes, the cloth grid, the shafts and how to lift them.
+pub fn draft(design: Design, with_lift_plan: Bool) -> Text {
   var sections = List<Text>()
   if rankings(design.stripes) is some(section) { sections.push(section) }
-  sections.append([
-    stripe_table(design.stripes),
-    grid(design),
-    shaft_table(design.threading),
-    summary(design),
-  ])
+  sections.append([stripe_table(design.stripes), grid(design), shaft_table(design.threading)])
+  if with_lift_plan { sections.push(lift_plan(design)) }
+  sections.push(summary(design))
   sections.join("\n")
 }
 
@@ -88,12 +85,23 @@ fn shaft_table(threading: Threading) -> Text {
   "Shafts\n" + unicode.format_table(rows, [:right])
 }
 
+fn lift_plan(design: Design) -> Text {
+  var rows: List<List<Text>> = [["pick", "shafts up"]]
+  for pick in 0..design.cloth.pick_count {
+    rows.push(["{pick + 1}", counted_from_one(design.shafts_up(pick))])
+  }
+
+  "Lift plan\n" + unicode.format_table(rows, [:right])
+}
+
 fn summary(design: Design) -> Text {
   "Uses {design.threading.lifts.size} of {design.limits.shafts} shafts. "
     + "The longest loose span is {design.longest_span}, and the limit is {design.limits.max_span}."
 }
 
 fn spaced(numbers: [Size]) -> Text { numbers.map(number => "{number}").join(" ") }
+
+fn counted_from_one(positions: [Size]) -> Text { positions.map(at => "{at + 1}").join(" ") }
 
 pub fn reason(rejection: Rejection, limits: Limits) -> Text {
   match rejection {

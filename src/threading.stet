@@ -38,3 +38,17 @@ pub fn Threading.of(cloth: Cloth) -> Threading {
 
   Threading { lifts, shaft_of }
 }
+
+// The shafts that rise at one pick, in ascending order.
+pub fn Threading.shafts_up(self, pick: Size) -> List<Size> {
+  claim every shaft: Size {
+    result.has(shaft) == (shaft < @lifts.size and @lifts[shaft][pick])
+  }
+
+  var shafts = List<Size>()
+  for shaft, lift in @lifts {
+    if lift[pick] { shafts.push(shaft) }
+  }
+
+  shafts
+}
