@@ -97,3 +97,28 @@ fn walk(yarn: [Bool], from: Int, direction: Int) -> Int {
   while yarn[(from + direction * length).floor_mod(yarn.size)] == yarn[from] { length += 1 }
   length
 }
+
+// Every way to work stripes of these widths, as each one's foot and the treadles in all. One foot
+// comes first, and then the splits, in the order that ties are settled.
+pub fn ways_to_treadle(threads: [List<Bool>], widths: [Int]) -> List<(Text, Int)> {
+  var splits: List<List<Text>> = [["left"]]
+  for _ in 1..widths.size {
+    splits = splits.flat_map(feet => [feet + ["left"], feet + ["right"]])
+  }
+
+  var ways: List<(Text, Int)> = [(widths.map(_ => "either").join(" "), different_rows(threads))]
+  for feet in splits {
+    var left = Set<List<Bool>>(), right = Set<List<Bool>>()
+    for at, foot in feet {
+      own = threads[widths[..at].sum()..widths[..at + 1].sum()]
+      if foot == "left" { left.extend(own) } else { right.extend(own) }
+    }
+
+    if right.is_empty() or left.has_any(right) { continue }
+    ways.push((feet.join(" "), different_rows(left.keys()) + different_rows(right.keys())))
+  }
+
+  ways
+}
+
+fn different_rows(threads: [List<Bool>]) -> Int { Set.of(Weaving { threads }.picks()).size }
