@@ -7,19 +7,23 @@ import ./cloth {
   Cloth, TooLarge, common_repeat, has_stripe, holds_whole_repeats, is_common_repeat, is_woven_from,
   threads_before,
 }
+import ./feet { Foot, are_feet_for, treadle_count, treadles_for }
 import ./spans
 import ./steps
 import ./stripe { PlacedStripe, Stripe, is_arrangement_of }
 import ./threading { Threading, is_threaded_for }
+import ./treadling { Treadling }
 import ./weave { Face, Repeat }
 
-pub data Limits { shafts: Int, max_span: Int }
+// Only a floor loom has treadles.
+pub data Limits { shafts: Int, max_span: Int, treadles: Int? = none }
 
 pub type Design {
   pub readonly limits: Limits,
   pub readonly stripes: List<PlacedStripe>,
   pub readonly cloth: Cloth,
   pub readonly threading: Threading,
+  pub readonly treadling: Treadling?,
   pub readonly longest_span: Int,
 }
   claim is_woven_from(@cloth, @stripes)
@@ -33,21 +37,32 @@ pub type Design {
 pub type Rejection =
   | no_satin_step(at: Size, repeat: Int)
   | too_few_shafts(needed: Int)
+  | too_few_treadles(needed: Int)
   | span_in_stripe(at: Size, span: Int)
   | span_across_border(left: Size, right: Size, span: Int)  // No arrangement does better there.
   | span_across_some_border(span: Int)  // Each border can do better, but not all at once.
 
 // A way to set up the loom, whether or not the search would ever consider it. Only claims use it.
-pub data Draft { stripes: List<PlacedStripe>, cloth: Cloth, threading: Threading }
+pub data Draft {
+  stripes: List<PlacedStripe>,
+  cloth: Cloth,
+  threading: Threading,
+  treadling: Treadling?,
+}
 
 pub spec fn Draft.weaves(self, stripes: [Stripe]) -> Bool {
   is_arrangement_of(@stripes, stripes)
     and is_woven_from(@cloth, @stripes)
     and is_threaded_for(@threading, @cloth)
+    and if @treadling is some(treadling) { treadling.weaves(@stripes, @cloth, @threading) }
 }
 
 pub spec fn Draft.keeps(self, limits: Limits) -> Bool {
-  spans.keeps_limit(@cloth, limits.max_span) and @threading.lifts.size <= limits.shafts
+  spans.keeps_limit(@cloth, limits.max_span)
+    and @threading.lifts.size <= limits.shafts
+    and if limits.treadles is some(treadles) {
+      @treadling is some(treadling) and treadling.tie_up.size <= treadles
+    }
 }
 
 // Whether all that a rejection tells the designer is so.
@@ -57,6 +72,9 @@ pub spec fn Rejection.is_true_of(self, stripes: [Stripe], limits: Limits) -> Boo
       and stripes[at].repeat == repeat
       and every step: Int { not stripes[at].allows(step) }
     :too_few_shafts(needed) => needed > limits.shafts and always_need(stripes, needed)
+    :too_few_treadles(needed) => limits.treadles is some(treadles)
+      and needed > treadles
+      and is_fewest_treadles(stripes, needed)
     :span_in_stripe(at, span) =>
       span > limits.max_span and at < stripes.size and span == stripes[at].repeat - 1
     :span_across_border(left, right, span) => span > limits.max_span
@@ -72,6 +90,18 @@ spec fn always_need(stripes: [Stripe], shafts: Int) -> Bool {
   every draft: Draft {
     if draft.weaves(stripes) { draft.threading.lifts.size == shafts }
   }
+}
+
+// Whether some choice of feet does with this many treadles, and no treadling has fewer.
+spec fn is_fewest_treadles(stripes: [Stripe], treadles: Int) -> Bool {
+  (any chosen: List<Foot> {
+    are_feet_for(chosen, stripes) and treadles_for(stripes, chosen) == treadles
+  })
+    and every draft: Draft {
+      if draft.weaves(stripes) and draft.treadling is some(treadling) {
+        treadling.tie_up.size >= treadles
+      }
+    }
 }
 
 spec fn weaves_keep(stripes: [Stripe], max_span: Int) -> Bool {
@@ -118,23 +148,25 @@ pub fn Design.solve(stripes: [Stripe], limits: Limits) -> Design {
   proof every_draft_has_the_stripes_size(stripes)
   _ = common_repeat(stripes)  // Refuses a cloth that's too large, before any work is spent on it.
   if rejection_of_weaves(stripes, limits) is some(rejection) { fail rejection }
+  chosen_feet = feet_within(stripes, limits)
   placed = align.arrange(stripes, limits.max_span) else fail rejection_at_border(stripes, limits)
 
   prove placed.map(chosen => chosen.stripe) == stripes
   cloth = Cloth.of(placed)
   threading = Threading.of(cloth)
+  treadling = chosen_feet.map(chosen => Treadling.of(chosen, placed, cloth, threading))
   longest_span = spans.longest(cloth)
 
   // Neither check below can fail. They stay for builds that skip the proofs.
   prove longest_span <= limits.max_span and threading.lifts.size <= limits.shafts by {
     borders.weaves_and_borders_decide(cloth, placed, longest_span - 1)
-    prove Draft { stripes: placed, cloth, threading }.weaves(stripes)
+    prove Draft { stripes: placed, cloth, threading, treadling: none }.weaves(stripes)
   }
 
   if longest_span > limits.max_span { panic("the search let a long span through") }
   if threading.lifts.size > limits.shafts { panic("the shafts were miscounted") }
 
-  Design { limits, stripes: placed, cloth, threading, longest_span }
+  Design { limits, stripes: placed, cloth, threading, treadling, longest_span }
 }
 
 // One pick's line of the lift plan. Raising these shafts weaves that row of the cloth.
@@ -183,6 +215,17 @@ fn shafts_needed(stripes: [Stripe]) -> Int {
   }
 
   families.sum(((_, repeat)) => repeat)
+}
+
+// Each stripe's foot, if the loom has treadles. It fails if it has too few.
+fn feet_within(stripes: [Stripe], limits: Limits) -> List<Foot>? {
+  require stripes.size > 0
+
+  treadles = try limits.treadles
+  chosen = feet.choose(stripes, treadles)
+  needed = treadle_count(stripes, chosen)
+  if needed > treadles { fail Rejection.too_few_treadles(needed) }
+  chosen
 }
 
 // Gives the least limit that would do, and the first border, if any, that always needs all of it.

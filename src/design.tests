@@ -60,6 +60,18 @@ test "a rejection names a weave's fault first, then the shafts, and then a borde
   expect rejection("satin:5:5 satin:8:8", 13, 7) == :span_across_border(0, 1, 11)
 }
 
+test "too few treadles are named after the shafts, and before a border" {
+  stripes = samples.stripes("satin:5:5 satin:8:8")
+  tight = Limits { shafts: 13, max_span: 7, treadles: 12 }
+  expect Design.solve(stripes, Limits { ..tight, shafts: 12 }) fails Rejection.too_few_shafts(13)
+  expect Design.solve(stripes, tight) fails Rejection.too_few_treadles(13)
+  expect Design.solve(stripes, Limits { ..tight, treadles: 13 }) fails Rejection.span_across_border(
+    0,
+    1,
+    11,
+  )
+}
+
 test "the largest limits are as good as none" {
   expect solved("satin:5:5 satin:8:8", Int.max_value(), Int.max_value()).longest_span == 11
 }

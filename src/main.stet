@@ -15,9 +15,11 @@ data Options {
   max_span: Positive,
   // print each pick's raised shafts, for a table or dobby loom
   lift_plan: Bool,
+  // how many treadles a floor loom has, to print its tie-up and treadling
+  treadles: Positive?,
   // satin:REPEAT:THREADS, or the same with sateen or twill, or plain:THREADS
   stripes: Operands,
-}
+} where not lift_plan or treadles is none, "give --lift-plan or --treadles, but not both"
 
 Options is cli.Cli { stripes as "STRIPE" }
 
@@ -53,7 +55,7 @@ fn main() -> u8 {
     return report_error(bad_usage, "stripe {e.number}: {e.mistake.message}")
   }
 
-  limits = Limits { shafts: options.shafts, max_span: options.max_span }
+  limits = Limits { shafts: options.shafts, max_span: options.max_span, treadles: options.treadles }
   design = Design.solve(stripes, limits) catch e {
     return match e {
       Rejection(why) => report_error(rejected, "rejected: {report.reason(why, limits)}")

@@ -4,6 +4,7 @@ import ./design { Design, Limits, Rejection }
 import ./steps
 import ./stripe { PlacedStripe }
 import ./threading { Threading }
+import ./treadling { Treadling }
 
 // The steps, the stripes, the cloth grid, the shafts and how to lift them.
 pub fn draft(design: Design, with_lift_plan: Bool) -> Text {
@@ -11,6 +12,10 @@ pub fn draft(design: Design, with_lift_plan: Bool) -> Text {
   if rankings(design.stripes) is some(section) { sections.push(section) }
   sections.append([stripe_table(design.stripes), grid(design), shaft_table(design.threading)])
   if with_lift_plan { sections.push(lift_plan(design)) }
+  if design.treadling is some(treadling) {
+    sections.append([tie_up_table(treadling), treadling_table(treadling)])
+  }
+
   sections.push(summary(design))
   sections.join("\n")
 }
@@ -94,9 +99,33 @@ fn lift_plan(design: Design) -> Text {
   "Lift plan\n" + unicode.format_table(rows, [:right])
 }
 
+fn tie_up_table(treadling: Treadling) -> Text {
+  var rows: List<List<Text>> = [["treadle", "foot", "shafts up"]]
+  for at, treadle in treadling.tie_up {
+    rows.push(["{at + 1}", treadle.foot.name, counted_from_one(treadle.shafts)])
+  }
+
+  "Tie-up\n" + unicode.format_table(rows, [:right])
+}
+
+fn treadling_table(treadling: Treadling) -> Text {
+  var rows: List<List<Text>> = [["pick", "treadles"]]
+  for pick, treadles in treadling.pressed { rows.push(["{pick + 1}", counted_from_one(treadles)]) }
+  "Treadling\n" + unicode.format_table(rows, [:right])
+}
+
 fn summary(design: Design) -> Text {
-  "Uses {design.threading.lifts.size} of {design.limits.shafts} shafts. "
+  var used = "{design.threading.lifts.size} of {design.limits.shafts} shafts"
+  if design.treadling is some(treadling) {
+    used.add(" and {treadling.tie_up.size} of {loom_treadles(design.limits)} treadles")
+  }
+
+  "Uses {used}. "
     + "The longest loose span is {design.longest_span}, and the limit is {design.limits.max_span}."
+}
+
+fn loom_treadles(limits: Limits) -> Int {
+  limits.treadles else panic("treadles are only counted for a loom that has them")
 }
 
 fn spaced(numbers: [Size]) -> Text { numbers.map(number => "{number}").join(" ") }
@@ -109,6 +138,8 @@ pub fn reason(rejection: Rejection, limits: Limits) -> Text {
       "stripe {at + 1}: no step makes a satin with a repeat of {repeat}; use 5, or 7 or more"
     :too_few_shafts(needed) =>
       "these stripes need {needed} shafts, and the loom has {limits.shafts}"
+    :too_few_treadles(needed) =>
+      "these stripes need {needed} treadles, and the loom has {loom_treadles(limits)}"
     :span_in_stripe(at, span) =>
       "stripe {at + 1} has loose spans of {span}, and the limit is {limits.max_span}"
     :span_across_border(left, right, span) => {
