@@ -6,6 +6,7 @@ import ./cloth { TooLarge }
 import ./design { Design, Limits, Rejection }
 import ./report
 import ./stripe { Stripe }
+import ./wif
 
 // Finds the steps that scatter a satin's binding points, and fits stripes together on one loom.
 data Options {
@@ -17,11 +18,13 @@ data Options {
   lift_plan: Bool,
   // how many treadles a floor loom has, to print its tie-up and treadling
   treadles: Positive?,
+  // also write the draft to this file, in the weavers' exchange format
+  wif: cli.File?,
   // satin:REPEAT:THREADS, or the same with sateen or twill, or plain:THREADS
   stripes: Operands,
 } where not lift_plan or treadles is none, "give --lift-plan or --treadles, but not both"
 
-Options is cli.Cli { stripes as "STRIPE" }
+Options is cli.Cli { wif as "--wif FILE", stripes as "STRIPE" }
 
 type Positive = Int where it >= 1, "has to be at least 1"
 type Operands = List<Text> where it.size > 0
@@ -29,6 +32,7 @@ type BadStripe { number: Int, mistake: stripe.Mistake }
 
 const rejected: u8 = 1
 const bad_usage: u8 = 2
+const output_lost: u8 = 101
 
 fn parse_stripes(operands: [Text]) -> List<Stripe> {
   claim if succeeds {
@@ -50,6 +54,11 @@ fn report_error(exit_code: u8, message: Str) -> u8 {
 }
 
 fn main() -> u8 {
+  // A rejection or a mistake on the command line touches no file.
+  claim before io.save_or_print(_, _) { Design.solve returned _ }
+  claim if result == rejected or result == bad_usage { io.save_or_print never called }
+  claim never uses files except [io.save_or_print]
+
   options = cli.read<Options>("satin") catch e { return cli.report(e) }
   stripes = parse_stripes(options.stripes) catch e {
     return report_error(bad_usage, "stripe {e.number}: {e.mistake.message}")
@@ -60,6 +69,13 @@ fn main() -> u8 {
     return match e {
       Rejection(why) => report_error(rejected, "rejected: {report.reason(why, limits)}")
       TooLarge(_) => report_error(bad_usage, "the cloth's grid is too large to hold in memory")
+    }
+  }
+
+  if options.wif is some(file) {
+    text = wif.encode(design)
+    io.save_or_print(file.path(), add => add(text)) catch e {
+      return io.report(output_lost, "satin: can't write {e}")
     }
   }
 
