@@ -29,3 +29,11 @@ for _ in range(6):
     if needed := re.search(r"at best, a loose span of (\d+)", result.stderr):
         result = run(ring, needed[1])
     assert result.returncode == 0, result.stderr
+
+# No two of these hundred twills share a shaft, so there are 2^99 splits, and their repeat of 28
+# billion picks gives the left foot thousands of cycles. It takes about a hundredth of a second.
+repeats = [repeat for repeat in range(2, 1000) if 27_935_107_200 % repeat == 0][:100]
+twills = [f"twill:{repeat}:{repeat}" for repeat in repeats]
+command = [os.environ["PROGRAM"], "--shafts=99999", "--max-span=999", "--treadles=12", *twills]
+result = subprocess.run(command, capture_output=True, text=True, timeout=2)
+assert "need 17975160 treadles" in result.stderr, result.stderr
