@@ -1,5 +1,5 @@
 // Turns a designer's stripes into a cloth that fits her loom, or says why there's none.
-part proofs/rejections, proofs/shafts
+part proofs/rejections, proofs/shafts, proofs/treadles
 
 import ./align
 import ./borders
@@ -7,7 +7,8 @@ import ./cloth {
   Cloth, TooLarge, common_repeat, has_stripe, holds_whole_repeats, is_common_repeat, is_woven_from,
   threads_before,
 }
-import ./feet { Foot, are_feet_for, treadle_count, treadles_for }
+import ./feet { Foot, are_feet_for, is_treadle_count, keep_repeats_together, treadle_count }
+import ./multiples
 import ./spans
 import ./steps
 import ./stripe { PlacedStripe, Stripe, is_arrangement_of }
@@ -95,7 +96,7 @@ spec fn always_need(stripes: [Stripe], shafts: Int) -> Bool {
 // Whether some choice of feet does with this many treadles, and no treadling has fewer.
 spec fn is_fewest_treadles(stripes: [Stripe], treadles: Int) -> Bool {
   (any chosen: List<Foot> {
-    are_feet_for(chosen, stripes) and treadles_for(stripes, chosen) == treadles
+    keep_repeats_together(chosen, stripes) and is_treadle_count(treadles, stripes, chosen)
   })
     and every draft: Draft {
       if draft.weaves(stripes) and draft.treadling is some(treadling) {
@@ -220,12 +221,24 @@ fn shafts_needed(stripes: [Stripe]) -> Int {
 // Each stripe's foot, if the loom has treadles. It fails if it has too few.
 fn feet_within(stripes: [Stripe], limits: Limits) -> List<Foot>? {
   require stripes.size > 0
+  claim if fails Rejection(why) { why.is_true_of(stripes, limits) }
 
   treadles = try limits.treadles
   chosen = feet.choose(stripes, treadles)
   needed = treadle_count(stripes, chosen)
-  if needed > treadles { fail Rejection.too_few_treadles(needed) }
-  chosen
+  if needed <= treadles { return chosen }
+
+  prove every draft: Draft {
+    if draft.weaves(stripes) and draft.treadling is some(treadling) {
+      treadling.tie_up.size >= needed
+    }
+  } by {
+    if draft.treadling is some(treadling) {
+      no_treadling_has_fewer(draft, treadling, stripes, needed)
+    }
+  }
+
+  fail Rejection.too_few_treadles(needed)
 }
 
 // Gives the least limit that would do, and the first border, if any, that always needs all of it.

@@ -1,6 +1,6 @@
 // Ties the shafts to a floor loom's treadles, and says which to press at each pick.
 import ./cloth { Cloth, is_woven_from, stripe_at }
-import ./feet { Foot, are_feet_for, cycle, treadles_for }
+import ./feet { Foot, are_feet_for, cycle }
 import ./stripe { PlacedStripe }
 import ./threading { Threading, is_threaded_for }
 

@@ -61,3 +61,12 @@ proof fn column_is_bound_once(cells: [Bool], placed: PlacedStripe, thread: Int, 
 
   prove cells[tied] == (placed.stripe.kind == :sateen)
 }
+
+pub proof fn thread_is_in_stripe(stripes: [PlacedStripe], count: Int, at: Int, inside: Int) {
+  require 0 <= at < count <= stripes.size, 0 <= inside < stripes[at].stripe.width
+  claim threads_before(stripes, at) + inside < threads_before(stripes, count)
+  claim stripe_at(stripes, count, threads_before(stripes, at) + inside) == at
+  decreases count
+
+  if at < count - 1 { thread_is_in_stripe(stripes, count - 1, at, inside) }
+}
