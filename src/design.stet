@@ -13,7 +13,7 @@ import ./spans
 import ./steps
 import ./stripe { PlacedStripe, Stripe, is_arrangement_of }
 import ./threading { Threading, is_threaded_for }
-import ./treadling { Treadling }
+import ./treadling { Treadling, give_shafts_one_foot }
 import ./weave { Face, Repeat }
 
 // Only a floor loom has treadles.
@@ -33,6 +33,11 @@ pub type Design {
   claim spans.is_longest(@cloth, @longest_span)
   claim is_threaded_for(@threading, @cloth)
   claim @threading.lifts.size <= @limits.shafts
+  claim if @treadling is some(treadling) { treadling.weaves(@stripes, @cloth, @threading) }
+  claim match @limits.treadles {
+    some(treadles) => @treadling is some(treadling) and treadling.tie_up.size <= treadles
+    none => @treadling is none
+  }
 
 // Stripes are given by their positions, from 0.
 pub type Rejection =
@@ -155,13 +160,19 @@ pub fn Design.solve(stripes: [Stripe], limits: Limits) -> Design {
   prove placed.map(chosen => chosen.stripe) == stripes
   cloth = Cloth.of(placed)
   threading = Threading.of(cloth)
-  treadling = chosen_feet.map(chosen => Treadling.of(chosen, placed, cloth, threading))
+  spec threaded = Draft { stripes: placed, cloth, threading, treadling: none }
+  var treadling: Treadling? = none
+  if chosen_feet is some(chosen) {
+    proof shared_shafts_have_one_foot(chosen, threaded, stripes)
+    treadling = Treadling.of(chosen, placed, cloth, threading)
+  }
+
   longest_span = spans.longest(cloth)
 
   // Neither check below can fail. They stay for builds that skip the proofs.
   prove longest_span <= limits.max_span and threading.lifts.size <= limits.shafts by {
     borders.weaves_and_borders_decide(cloth, placed, longest_span - 1)
-    prove Draft { stripes: placed, cloth, threading, treadling: none }.weaves(stripes)
+    prove threaded.weaves(stripes)
   }
 
   if longest_span > limits.max_span { panic("the search let a long span through") }
@@ -222,6 +233,12 @@ fn shafts_needed(stripes: [Stripe]) -> Int {
 fn feet_within(stripes: [Stripe], limits: Limits) -> List<Foot>? {
   require stripes.size > 0
   claim if fails Rejection(why) { why.is_true_of(stripes, limits) }
+  claim if succeeds {
+    match limits.treadles {
+      some(treadles) => result is some(chosen) and feet.fit(chosen, stripes, treadles)
+      none => result is none
+    }
+  }
 
   treadles = try limits.treadles
   chosen = feet.choose(stripes, treadles)

@@ -56,6 +56,12 @@ pub spec fn is_treadle_count(treadles: Int, stripes: [Stripe], feet: [Foot]) -> 
     }
 }
 
+pub spec fn fit(feet: [Foot], stripes: [Stripe], treadles: Int) -> Bool {
+  are_feet_for(feet, stripes) and keep_repeats_together(feet, stripes) and every count: Int {
+    if is_treadle_count(count, stripes, feet) { count <= treadles }
+  }
+}
+
 // Whether this is a split, and each foot's stripes start again after its number of picks.
 pub spec fn has_periods(feet: [Foot], left: Int, right: Int, stripes: [Stripe]) -> Bool {
   feet.has(:right)

@@ -39,11 +39,13 @@ pub fn Threading.of(cloth: Cloth) -> Threading {
   Threading { lifts, shaft_of }
 }
 
+pub spec fn Threading.is_up(self, shaft: Size, pick: Int) -> Bool {
+  shaft < @lifts.size and 0 <= pick < @lifts[shaft].size and @lifts[shaft][pick]
+}
+
 // The shafts that rise at one pick, in ascending order.
 pub fn Threading.shafts_up(self, pick: Size) -> List<Size> {
-  claim every shaft: Size {
-    result.has(shaft) == (shaft < @lifts.size and @lifts[shaft][pick])
-  }
+  claim every shaft: Size { result.has(shaft) == @is_up(shaft, pick) }
 
   var shafts = List<Size>()
   for shaft, lift in @lifts {

@@ -1,6 +1,11 @@
 // Ties the shafts to a floor loom's treadles, and says which to press at each pick.
-import ./cloth { Cloth, is_woven_from, stripe_at }
-import ./feet { Foot, are_feet_for, cycle }
+part proofs/treadling
+
+import ./cloth {
+  Cloth, holds_whole_repeats, is_common_repeat, is_woven_from, stripe_at, thread_is_in_stripe,
+  threads_before,
+}
+import ./feet { Foot, are_feet_for, cycle, is_cycle, is_period, is_treadle_count }
 import ./stripe { PlacedStripe }
 import ./threading { Threading, is_threaded_for }
 
@@ -59,6 +64,45 @@ pub spec fn Treadling.raises(self, treadles: [Size], shaft: Size) -> Bool {
   }
 }
 
+// Whether the threading is for these stripes, and those that share a shaft have the same foot.
+pub spec fn give_shafts_one_foot(
+  feet: [Foot],
+  stripes: [PlacedStripe],
+  threading: Threading,
+) -> Bool {
+  feet.size == stripes.size
+    and threading.shaft_of.size == threads_before(stripes, stripes.size)
+    and every a, shaft in threading.shaft_of {
+      every b, other in threading.shaft_of {
+        if shaft == other {
+          feet[stripe_at(stripes, stripes.size, a)] == feet[stripe_at(stripes, stripes.size, b)]
+        }
+      }
+    }
+}
+
+pub proof fn no_shaft_is_tied_to_both_feet(
+  treadling: Treadling,
+  stripes: [PlacedStripe],
+  cloth: Cloth,
+  threading: Threading,
+) {
+  require treadling.weaves(stripes, cloth, threading)
+  claim every a in treadling.tie_up {
+    every b in treadling.tie_up {
+      every shaft in a.shafts {
+        if b.shafts.has(shaft) { a.foot == b.foot }
+      }
+    }
+  } by {
+    prove shaft < threading.lifts.size
+    prove threading.shaft_of.has(shaft)
+    if threading.shaft_of.find(shaft) is some(thread) {
+      prove treadling.ties_only_to(treadling.feet[stripe_at(stripes, stripes.size, thread)], shaft)
+    }
+  }
+}
+
 // Numbers the treadles in the order that the picks first need them, all the left foot's first.
 pub fn Treadling.of(
   feet: [Foot],
@@ -66,14 +110,25 @@ pub fn Treadling.of(
   cloth: Cloth,
   threading: Threading,
 ) -> Treadling {
+  spec asked = stripes.map(placed => placed.stripe)
+
+  proved require is_woven_from(cloth, stripes), is_common_repeat(cloth.pick_count, asked)
+  proved require is_threaded_for(threading, cloth)
+  proved require are_feet_for(feet, asked), give_shafts_one_foot(feet, stripes, threading)
+  claim result.weaves(stripes, cloth, threading)
+  claim is_treadle_count(result.tie_up.size, asked, feet)
+
   if feet[0] == :either {
     tie_up = treadles_of(:either, feet, stripes, threading)
-    return Treadling { feet, tie_up, pressed: List.filled_by(cloth.pick_count, pick => [pick]) }
+    prove holds_whole_repeats(tie_up.size, asked)
+    one_foot = Treadling { feet, tie_up, pressed: List.filled_by(cloth.pick_count, pick => [pick]) }
+    proof one_foot_weaves(one_foot, stripes, cloth, threading)
+    return one_foot
   }
 
   left = treadles_of(:left, feet, stripes, threading)
   right = treadles_of(:right, feet, stripes, threading)
-  Treadling {
+  two_feet = Treadling {
     feet,
     tie_up: left + right,
     pressed: List.filled_by(cloth.pick_count, pick => [
@@ -81,6 +136,9 @@ pub fn Treadling.of(
       left.size + pick % right.size,
     ]),
   }
+
+  proof two_feet_weave(two_feet, left, right, stripes, cloth, threading)
+  two_feet
 }
 
 // A treadle for each pick of the foot's cycle.
@@ -90,6 +148,10 @@ fn treadles_of(
   stripes: [PlacedStripe],
   threading: Threading,
 ) -> List<Treadle> {
+  proved require give_shafts_one_foot(feet, stripes, threading)
+  claim is_cycle(result.size, stripes.map(placed => placed.stripe), feet, foot)
+  claim are_treadles_of(result, foot, feet, stripes, threading)
+
   foot_of = feet_by_shaft(feet, stripes, threading)
   List.filled_by(cycle(stripes.map(placed => placed.stripe), feet, foot), pick => Treadle {
     foot,
@@ -98,9 +160,19 @@ fn treadles_of(
 }
 
 fn feet_by_shaft(feet: [Foot], stripes: [PlacedStripe], threading: Threading) -> List<Foot> {
+  proved require give_shafts_one_foot(feet, stripes, threading)
+  claim result.size == threading.lifts.size
+  claim has_feet_of(result, threading.shaft_of.size, feet, stripes, threading)
+
   var foot_of = List.filled(threading.lifts.size, Foot.either), start = 0
   for at, placed in stripes {
+    invariant start == threads_before(stripes, at)
+      and has_feet_of(foot_of, start, feet, stripes, threading)
+
     for thread in start..start + placed.stripe.width {
+      invariant has_feet_of(foot_of, thread, feet, stripes, threading)
+
+      proof thread_is_in_stripe(stripes, stripes.size, at, thread - start)
       foot_of[threading.shaft_of[thread]] = feet[at]
     }
 

@@ -140,3 +140,40 @@ proof fn patterns_lift_differently(a: Pattern, b: Pattern, picks: Size) {
     division_is_unique(last, b.repeat, picks / b.repeat - 1, last - picks + b.repeat)
   }
 }
+
+// Threads that share a shaft follow one pattern, so their stripes have the same repeat.
+proof fn shared_shafts_have_one_foot(chosen: [Foot], draft: Draft, stripes: [Stripe]) {
+  require draft.weaves(stripes), keep_repeats_together(chosen, stripes)
+  claim give_shafts_one_foot(chosen, draft.stripes, draft.threading)
+
+  prove every a, shaft in draft.threading.shaft_of {
+    every b, other in draft.threading.shaft_of {
+      if shaft == other {
+        stripes[cloth.stripe_at(draft.stripes, draft.stripes.size, a)].repeat
+          == stripes[cloth.stripe_at(draft.stripes, draft.stripes.size, b)].repeat
+      }
+    }
+  } by {
+    patterns_lift_differently(
+      pattern_at(draft, stripes, a),
+      pattern_at(draft, stripes, b),
+      draft.cloth.pick_count,
+    )
+  }
+}
+
+spec fn pattern_at(draft: Draft, stripes: [Stripe], thread: Int) -> Pattern {
+  opaque
+
+  require draft.weaves(stripes), 0 <= thread < draft.cloth.threads.size
+  claim result.is_possible(draft.cloth.pick_count)
+  claim result.lift(draft.cloth.pick_count) == draft.cloth.threads[thread]
+  claim result.repeat == stripes[cloth.stripe_at(draft.stripes, draft.stripes.size, thread)].repeat
+
+  at = cloth.stripe_at(draft.stripes, draft.stripes.size, thread)
+  start = threads_before(draft.stripes, at)
+  pattern = pattern_of(draft.stripes[at], thread - start)
+  thread_follows_pattern(draft.cloth, draft.stripes[at], start, thread - start)
+  stripe_has_pattern(draft.cloth, draft.stripes[at], start, pattern)
+  pattern
+}
