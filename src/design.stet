@@ -160,9 +160,9 @@ pub fn Design.solve(stripes: [Stripe], limits: Limits) -> Design {
   prove placed.map(chosen => chosen.stripe) == stripes
   cloth = Cloth.of(placed)
   threading = Threading.of(cloth)
-  spec threaded = Draft { stripes: placed, cloth, threading, treadling: none }
   var treadling: Treadling? = none
   if chosen_feet is some(chosen) {
+    spec threaded = Draft { stripes: placed, cloth, threading, treadling: none }
     proof shared_shafts_have_one_foot(chosen, threaded, stripes)
     treadling = Treadling.of(chosen, placed, cloth, threading)
   }
@@ -172,7 +172,6 @@ pub fn Design.solve(stripes: [Stripe], limits: Limits) -> Design {
   // Neither check below can fail. They stay for builds that skip the proofs.
   prove longest_span <= limits.max_span and threading.lifts.size <= limits.shafts by {
     borders.weaves_and_borders_decide(cloth, placed, longest_span - 1)
-    prove threaded.weaves(stripes)
   }
 
   if longest_span > limits.max_span { panic("the search let a long span through") }

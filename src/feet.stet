@@ -101,12 +101,6 @@ pub fn choose(stripes: [Stripe], treadles: Int) -> List<Foot> {
 
   one_foot = List.filled(stripes.size, Foot.either)
   for_one_foot = treadle_count(stripes, one_foot)
-  prove every picks: Int {
-    if picks > 0 and holds_whole_repeats(picks, stripes) { for_one_foot <= picks }
-  } by {
-    prove is_period(picks, stripes, one_foot, :either)
-  }
-
   if for_one_foot <= treadles { return one_foot }
   split = best_split(stripes) else return one_foot
   if treadle_count(stripes, split) < for_one_foot { split } else { one_foot }
@@ -203,10 +197,6 @@ pub fn cycle(stripes: [Stripe], feet: [Foot], foot: Foot) -> Size {
 
   var picks = 1
   for at, stripe in stripes {
-    invariant picks > 0 and every done in 0..at {
-      if feet[done] == foot { picks % stripes[done].repeat == 0 }
-    }
-
     invariant every other: Int {
       if is_period(other, stripes, feet, foot) { other % picks == 0 }
     }

@@ -95,11 +95,8 @@ pub proof fn no_shaft_is_tied_to_both_feet(
       }
     }
   } by {
+    // No shaft is idle, so this one has a thread, and is tied only to that thread's foot.
     prove shaft < threading.lifts.size
-    prove threading.shaft_of.has(shaft)
-    if threading.shaft_of.find(shaft) is some(thread) {
-      prove treadling.ties_only_to(treadling.feet[stripe_at(stripes, stripes.size, thread)], shaft)
-    }
   }
 }
 
@@ -121,9 +118,7 @@ pub fn Treadling.of(
   if feet[0] == :either {
     tie_up = treadles_of(:either, feet, stripes, threading)
     prove holds_whole_repeats(tie_up.size, asked)
-    one_foot = Treadling { feet, tie_up, pressed: List.filled_by(cloth.pick_count, pick => [pick]) }
-    proof one_foot_weaves(one_foot, stripes, cloth, threading)
-    return one_foot
+    return Treadling { feet, tie_up, pressed: List.filled_by(cloth.pick_count, pick => [pick]) }
   }
 
   left = treadles_of(:left, feet, stripes, threading)

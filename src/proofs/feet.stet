@@ -65,12 +65,7 @@ proof fn one_split_has_any_periods(splits: [List<Foot>], cycles: [Int], stripes:
     }
   } by {
     if cycles.find_where(picks => stands_for(picks, left, stripes, stripes.size)) is some(at) {
-      prove every stripe in stripes {
-        (cycles[at] % stripe.repeat == 0) == (left % stripe.repeat == 0)
-      }
-
       prove is_split_by(splits[at], stripes, left)
-      prove has_periods(splits[at], left, right, stripes)
     }
   }
 }

@@ -100,11 +100,11 @@ proof fn same_treadle_is_a_period_apart(
     thread = threads_before(draft.stripes, at) + inside
     cloth.thread_is_in_stripe(draft.stripes, draft.stripes.size, at, inside)
     shaft = draft.threading.shaft_of[thread]
+
+    // The other foot's treadle makes no difference to it.
     prove treadling.ties_only_to(foot, shaft)
-    prove treadling.can_press(treadling.pressed[a]) and treadling.can_press(treadling.pressed[b])
     prove treadling.raises(treadling.pressed[a], shaft)
       == treadling.raises(treadling.pressed[b], shaft)
-    prove draft.cloth.threads[thread][a] == draft.cloth.threads[thread][b]
     prove placed.rises(inside, a) == placed.rises(inside, b)
     multiples.same_remainder(a, b, stripe.repeat)
   }

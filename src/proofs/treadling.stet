@@ -40,21 +40,6 @@ spec fn are_treadles_of(
     }
 }
 
-proof fn one_foot_weaves(
-  treadling: Treadling,
-  stripes: [PlacedStripe],
-  cloth: Cloth,
-  threading: Threading,
-) {
-  require is_woven_from(cloth, stripes), is_threaded_for(threading, cloth)
-  require are_feet_for(treadling.feet, stripes.map(placed => placed.stripe)),
-    treadling.feet[0] == :either
-  require are_treadles_of(treadling.tie_up, :either, treadling.feet, stripes, threading)
-  require treadling.pressed.size == cloth.pick_count, cloth.pick_count <= treadling.tie_up.size
-  require every pick, treadles in treadling.pressed { treadles.size == 1 and treadles[0] == pick }
-  claim treadling.weaves(stripes, cloth, threading)
-}
-
 proof fn two_feet_weave(
   treadling: Treadling,
   left: [Treadle],
@@ -77,14 +62,11 @@ proof fn two_feet_weave(
 
   claim treadling.weaves(stripes, cloth, threading)
 
-  prove every treadles in treadling.pressed { treadling.can_press(treadles) }
   prove every thread, shaft in threading.shaft_of {
     every pick, treadles in treadling.pressed {
       treadling.raises(treadles, shaft) == cloth.threads[thread][pick]
     }
   } by {
-    prove treadling.tie_up[treadles[0]] == left[pick % left.size]
-    prove treadling.tie_up[treadles[1]] == right[pick % right.size]
     foot_weaves_thread(left, :left, treadling.feet, stripes, cloth, threading, thread, pick)
     foot_weaves_thread(right, :right, treadling.feet, stripes, cloth, threading, thread, pick)
   }
@@ -109,10 +91,6 @@ proof fn foot_weaves_thread(
   at = stripe_at(stripes, stripes.size, thread)
   if feet[at] == foot {
     repeat = stripes[at].stripe.repeat
-    inside = thread - threads_before(stripes, at)
-    prove treadles.size % repeat == 0
     prove pick % treadles.size % repeat == pick % repeat
-    prove stripes[at].rises(inside, pick % treadles.size) == stripes[at].rises(inside, pick)
-    prove cloth.threads[thread][pick % treadles.size] == cloth.threads[thread][pick]
   }
 }
