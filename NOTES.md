@@ -1,7 +1,7 @@
 # Notes
 
 ## Open questions
-None.
+- Should `--heddles` ever change the steps or the alignment? Its ticket says that they stay the same, but rule 6 forbids rejecting a design that another choice would fit. With 150 heddles, `plain:151 satin:5:10 plain:149 satin:5:10` needs 8 shafts as it's usually aligned, and 7 if stripe 3 is slid by a pick. For now rule 6 wins, so a loom with 7 shafts gets the slid design, and one with 8 gets the usual one.
 
 ## Rules that must always hold
 1. Within a satin repeat, every row and every column has exactly one binding point.
@@ -13,6 +13,8 @@ None.
 7. Threading my loom and following the lift plan, or the tie-up and treadling, weaves exactly the printed grid, whether I read them from the screen or the file.
 8. I never need more treadles than my loom has, no shaft is tied to both feet, and I'm rejected for treadles only if neither one foot nor any split would fit.
 9. A rejection or a command-line mistake leaves my file as it was, or absent.
+10. No shaft carries more threads than it has heddles.
+11. Threads that always rise together are parted only when their shaft is full. Without `--heddles`, no shaft is ever full.
 
 ## Other rules
 - A stripe narrower than its repeat, such as `sateen:8:4`, is refused. Any greater width will do, whole repeats or not.
@@ -25,11 +27,14 @@ None.
 - The grid has as many picks as the least common multiple of the repeats, and the first stripe's first thread is tied at pick 1.
 - Steps of equal scatter share a rank, and are listed from the smallest. The same command always gives the same design.
 - Shafts are numbered in the order that the threads first need them.
+- Threads fill the shafts from left to right, across all the stripes, and the loads aren't evened out. Fresh shafts count against the loom's.
+- `--heddles` changes the steps or the alignment only if the usual design would then need more shafts than the loom has. The best of those that fit is taken instead. The feet and the treadling never change.
+- A rejection for shafts counts the fresh ones. Where the alignment could change the count, it gives one that no alignment gets below, and says "or more". If the loom has that many and still nothing fits, that fault is named last, with the fewest shafts that would do within the span limit.
 - A rejection names only the first fault found: a stripe's own weave, then the shafts, then the treadles, then the borders. One for a border gives the least limit that would be accepted, and names the first border that needs that limit however it's arranged. If there's none, it says "one of the borders".
 - A grid of more than 2^48 cells, which no memory could hold, is refused with exit code 2, before any other fault is looked for. There's no lower cap.
 - `--lift-plan`, `--treadles` and `--wif` never change the design that's chosen.
 - If the loom has a treadle for each different set of raised shafts, one is pressed at a time, even where two feet would need fewer.
-- Otherwise each whole stripe goes to one foot: stripe 1 to the left, at least one to the right, and stripes that share shafts to the same. The split with the fewest treadles is taken. On a tie, it's the one that gives the left foot the first stripe where they differ.
+- Otherwise each whole stripe goes to one foot: stripe 1 to the left, at least one to the right, and stripes whose threads rise together to the same, even if full shafts part them. The split with the fewest treadles is taken. On a tie, it's the one that gives the left foot the first stripe where they differ.
 - Treadles are numbered in the order that the picks first need them, all the left foot's first. Each line's shafts or treadles are listed in ascending order.
 - A rejection for treadles gives the fewest that would do, by one foot or two.
 - The WIF file has no blank lines, and each line ends with a line feed. It's saved before the draft is printed, so it stays if the printing then fails.
