@@ -1,38 +1,55 @@
 // Puts each thread on a lifting shaft.
 import ./cloth { Cloth }
 
+// How many threads each shaft can carry.
+pub type Heddles = Int where it >= 1
+
+// No cloth has enough threads to fill a shaft that has this many heddles.
+pub const unlimited: Heddles = Int.max_value()
+
 pub data Threading {
   lifts: List<List<Bool>>,  // For each shaft, whether it rises at each pick.
   shaft_of: List<Size>,     // For each thread, its shaft.
 }
 
-// Whether each thread is on one shaft, which it shares with just the threads that always rise with
-// it, and whether the shafts' lifts weave the cloth with none of them idle.
+// Whether each thread is on one shaft, and the shafts' lifts weave the cloth with none idle.
 pub spec fn is_threaded_for(threading: Threading, cloth: Cloth) -> Bool {
   threading.shaft_of.size == cloth.threads.size
     and (every shaft in threading.shaft_of { shaft < threading.lifts.size })
     and (every at, shaft in threading.shaft_of { threading.lifts[shaft] == cloth.threads[at] })
-    and (every shaft in 0..threading.lifts.size { threading.shaft_of.has(shaft) })
-    and every a in 0..cloth.threads.size {
-      every b in 0..cloth.threads.size {
-        (threading.shaft_of[a] == threading.shaft_of[b]) == (cloth.threads[a] == cloth.threads[b])
+    and every shaft in 0..threading.lifts.size { threading.shaft_of.has(shaft) }
+}
+
+// How many threads a shaft carries.
+pub spec fn load(shaft_of: [Size], shaft: Int) -> Int { shaft_of.count(own => own == shaft) }
+
+// Whether no shaft has more threads than heddles, and a later one lifts alike only if it's full.
+pub spec fn Threading.fills(self, heddles: Int) -> Bool {
+  (every shaft in 0..@lifts.size { load(@shaft_of, shaft) <= heddles })
+    and every fresh in 0..@lifts.size {
+      every shaft in 0..fresh {
+        if @lifts[shaft] == @lifts[fresh] { load(@shaft_of, shaft) == heddles }
       }
     }
 }
 
 // Numbers the shafts in the order that the threads first need them.
-pub fn Threading.of(cloth: Cloth) -> Threading {
-  claim is_threaded_for(result, cloth)
+pub fn Threading.of(cloth: Cloth, heddles: Heddles = unlimited) -> Threading {
+  claim is_threaded_for(result, cloth) and result.fills(heddles)
 
-  var lifts = List<List<Bool>>(), shaft_of = List<Size>()
+  var lifts = List<List<Bool>>(), loads = List<Int>(), shaft_of = List<Size>()
   for thread in cloth.threads {
-    // No two shafts lift alike, so threads that rise together can only find the same one.
-    invariant every a in 0..lifts.size {
-      every b in 0..a { lifts[a] != lifts[b] }
+    shaft = match lifts.find_last_where(lift => lift == thread) {
+      some(latest) if loads[latest] < heddles => latest
+      else => lifts.size
     }
 
-    shaft = lifts.find(thread) else lifts.size
-    if shaft == lifts.size { lifts.push(thread) }
+    if shaft == lifts.size {
+      lifts.push(thread)
+      loads.push(0)
+    }
+
+    loads[shaft] += 1
     shaft_of.push(shaft)
   }
 

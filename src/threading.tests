@@ -20,3 +20,24 @@ test "lifting the shafts weaves the cloth, and no shaft is idle" (threads: List<
   expect found.shaft_of.map(shaft => found.lifts[shaft]) == cloth.threads
   expect found.lifts.size == Set.of(cloth.threads).size
 }
+
+test "a shaft is filled before a fresh one is started, and the loads aren't evened out" {
+  cloth = Cloth.of([placed("plain:10", 1)])
+  expect Threading.of(cloth, 2).shaft_of == [0, 1, 0, 1, 2, 3, 2, 3, 4, 5]
+  expect Threading.of(cloth, 4).shaft_of == [0, 1, 0, 1, 0, 1, 0, 1, 2, 3]
+  expect Threading.of(cloth, 5) == Threading.of(cloth)
+}
+
+test "threads that rise together go onto shafts in batches" (threads: List<[Bool; 2]>) {
+  heddles = each(1..=4)
+  cloth = Cloth { threads: threads.map(thread => copy thread[..]), pick_count: 2 }
+  batch_of = List.filled_by(threads.size, at => {
+    (cloth.threads[at], threads[..at].count(other => other == threads[at]) / heddles)
+  })
+
+  batches = Set.of(batch_of).keys()
+
+  found = Threading.of(cloth, heddles)
+  expect found.shaft_of.map(shaft => batches[shaft]) == batch_of
+  expect found.lifts == batches.map(((lift, _)) => lift)
+}
