@@ -12,12 +12,13 @@ import ./multiples
 import ./spans
 import ./steps
 import ./stripe { PlacedStripe, Stripe, is_arrangement_of }
-import ./threading { Threading, is_threaded_for }
+import ./tally { Tally }
+import ./threading { Heddles, Threading, is_threaded_for, unlimited }
 import ./treadling { Treadling, give_shafts_one_foot }
 import ./weave { Face, Repeat }
 
 // Only a floor loom has treadles.
-pub data Limits { shafts: Int, max_span: Int, treadles: Int? = none }
+pub data Limits { shafts: Int, max_span: Int, treadles: Int? = none, heddles: Heddles = unlimited }
 
 pub type Design {
   pub readonly limits: Limits,
@@ -32,6 +33,7 @@ pub type Design {
   claim spans.keeps_limit(@cloth, @limits.max_span)
   claim spans.is_longest(@cloth, @longest_span)
   claim is_threaded_for(@threading, @cloth)
+  claim @threading.fills(@limits.heddles)
   claim @threading.lifts.size <= @limits.shafts
   claim if @treadling is some(treadling) { treadling.weaves(@stripes, @cloth, @threading) }
   claim match @limits.treadles {
@@ -43,6 +45,8 @@ pub type Design {
 pub type Rejection =
   | no_satin_step(at: Size, repeat: Int)
   | too_few_shafts(needed: Int)
+  | too_few_shafts_at_best(least: Int)       // No arrangement needs fewer, and some may need more.
+  | too_few_shafts_within_span(needed: Int)  // The fewest of any that keeps the span limit.
   | too_few_treadles(needed: Int)
   | span_in_stripe(at: Size, span: Int)
   | span_across_border(left: Size, right: Size, span: Int)  // No arrangement does better there.
@@ -65,6 +69,7 @@ pub spec fn Draft.weaves(self, stripes: [Stripe]) -> Bool {
 
 pub spec fn Draft.keeps(self, limits: Limits) -> Bool {
   spans.keeps_limit(@cloth, limits.max_span)
+    and @threading.fills(limits.heddles)
     and @threading.lifts.size <= limits.shafts
     and if limits.treadles is some(treadles) {
       @treadling is some(treadling) and treadling.tie_up.size <= treadles
@@ -77,7 +82,14 @@ pub spec fn Rejection.is_true_of(self, stripes: [Stripe], limits: Limits) -> Boo
     :no_satin_step(at, repeat) => at < stripes.size
       and stripes[at].repeat == repeat
       and every step: Int { not stripes[at].allows(step) }
-    :too_few_shafts(needed) => needed > limits.shafts and always_need(stripes, needed)
+    :too_few_shafts(needed) =>
+      needed > limits.shafts and always_need(stripes, limits.heddles, needed)
+    :too_few_shafts_at_best(least) => least > limits.shafts and every draft: Draft {
+      if draft.weaves(stripes) and draft.threading.fills(limits.heddles) {
+        draft.threading.lifts.size >= least
+      }
+    }
+    :too_few_shafts_within_span(needed) => needed > limits.shafts
     :too_few_treadles(needed) => limits.treadles is some(treadles)
       and needed > treadles
       and is_fewest_treadles(stripes, needed)
@@ -92,9 +104,11 @@ pub spec fn Rejection.is_true_of(self, stripes: [Stripe], limits: Limits) -> Boo
   }
 }
 
-spec fn always_need(stripes: [Stripe], shafts: Int) -> Bool {
+spec fn always_need(stripes: [Stripe], heddles: Int, shafts: Int) -> Bool {
   every draft: Draft {
-    if draft.weaves(stripes) { draft.threading.lifts.size == shafts }
+    if draft.weaves(stripes) and draft.threading.fills(heddles) {
+      draft.threading.lifts.size == shafts
+    }
   }
 }
 
@@ -159,7 +173,11 @@ pub fn Design.solve(stripes: [Stripe], limits: Limits) -> Design {
 
   prove placed.map(chosen => chosen.stripe) == stripes
   cloth = Cloth.of(placed)
-  threading = Threading.of(cloth)
+  threading = Threading.of(cloth, limits.heddles)
+  if threading.lifts.size > limits.shafts {
+    fail Rejection.too_few_shafts_within_span(threading.lifts.size)
+  }
+
   var treadling: Treadling? = none
   if chosen_feet is some(chosen) {
     spec threaded = Draft { stripes: placed, cloth, threading, treadling: none }
@@ -193,11 +211,7 @@ pub fn Design.shafts_up(self, pick: Size) -> List<Size> {
 // Finds a fault that no choice of steps or alignment could mend.
 fn rejection_of_weaves(stripes: [Stripe], limits: Limits) -> Rejection? {
   claim if result is some(why) { why.is_true_of(stripes, limits) }
-  claim if result is none {
-    weaves_keep(stripes, limits.max_span) and every draft: Draft {
-      if draft.weaves(stripes) { draft.threading.lifts.size <= limits.shafts }
-    }
-  }
+  claim if result is none { weaves_keep(stripes, limits.max_span) }
 
   for at, stripe in stripes {
     if stripe.kind.is_scattered and not steps.has_satin(stripe.repeat) {
@@ -207,25 +221,10 @@ fn rejection_of_weaves(stripes: [Stripe], limits: Limits) -> Rejection? {
     if stripe.repeat - 1 > limits.max_span { return :span_in_stripe(at, stripe.repeat - 1) }
   }
 
-  needed = shafts_needed(stripes)
-  if needed > limits.shafts { :too_few_shafts(needed) } else { none }
-}
-
-// A stripe has a thread tied at each pick of its repeat, and so needs that many shafts. It shares
-// them all with any stripe of the same face and repeat, and none with any other.
-fn shafts_needed(stripes: [Stripe]) -> Int {
-  claim always_need(stripes, result)
-
-  families = Set.of(stripes.map(stripe => (stripe.kind.face, stripe.repeat))).keys()
-  prove every draft: Draft {
-    if draft.weaves(stripes) {
-      draft.threading.lifts.size == families.sum(((_, repeat)) => repeat)
-    }
-  } by {
-    each_pattern_has_one_shaft(draft, stripes, families)
-  }
-
-  families.sum(((_, repeat)) => repeat)
+  tally = Tally.of(stripes, limits.heddles)
+  least = tally.least()
+  if least <= limits.shafts { return none }
+  if tally.is_settled() { :too_few_shafts(least) } else { :too_few_shafts_at_best(least) }
 }
 
 // Each stripe's foot, if the loom has treadles. It fails if it has too few.

@@ -6,6 +6,7 @@ import ./cloth { TooLarge }
 import ./design { Design, Limits, Rejection }
 import ./report
 import ./stripe { Stripe }
+import ./threading
 import ./wif
 
 // Finds the steps that scatter a satin's binding points, and fits stripes together on one loom.
@@ -14,6 +15,8 @@ data Options {
   shafts: Positive,
   // the most yarns that a loose span may pass over or under
   max_span: Positive,
+  // how many heddles each shaft has, to start a fresh shaft when one is full
+  heddles: Positive?,
   // print each pick's raised shafts, for a table or dobby loom
   lift_plan: Bool,
   // how many treadles a floor loom has, to print its tie-up and treadling
@@ -64,7 +67,13 @@ fn main() -> u8 {
     return report_error(bad_usage, "stripe {e.number}: {e.mistake.message}")
   }
 
-  limits = Limits { shafts: options.shafts, max_span: options.max_span, treadles: options.treadles }
+  limits = Limits {
+    shafts: options.shafts,
+    max_span: options.max_span,
+    treadles: options.treadles,
+    heddles: options.heddles else threading.unlimited,
+  }
+
   design = Design.solve(stripes, limits) catch e {
     return match e {
       Rejection(why) => report_error(rejected, "rejected: {report.reason(why, limits)}")

@@ -261,6 +261,246 @@ test "stripes that share shafts share a foot, and a tie goes to the left" with s
   })
 }
 
+test "a full shaft's next thread starts a fresh one" with scenarios {
+  expected = """
+    Stripes
+    stripe  threads  weave  repeat  step  rank  first tie
+         1  1-10     plain       2     1     -  pick 1
+
+    Cloth, 10 threads by 2 picks (# thread up, . thread down, | stripe border)
+    |. # . # . # . # . #|
+    |# . # . # . # . # .|
+
+    Shafts
+    shaft  threads
+        1  1 3
+        2  2 4
+        3  5 7
+        4  6 8
+        5  9
+        6  10
+
+    Uses 6 of 8 shafts. The longest loose span is 1, and the limit is 1.
+
+    """
+  command = "--shafts 8 --max-span 1 --heddles 2 plain:10"
+  with_tool(() => {
+    expect run_command(command) == CommandResult { stdout: expected }
+  })
+}
+
+test "a shaft may use every heddle" with scenarios {
+  expected = """
+    Steps, best scatter first
+    repeat  rank  nearest ties  steps
+         5     1          2.24  2 3
+
+    Stripes
+    stripe  threads  weave   repeat  step  rank  first tie
+         1  1-10     satin        5     2     1  pick 1
+         2  11-15    sateen       5     3     1  pick 4
+
+    Cloth, 15 threads by 5 picks (# thread up, . thread down, | stripe border)
+    |. # # # # . # # # #|. . . . #|
+    |# # # . # # # # . #|. # . . .|
+    |# . # # # # . # # #|. . . # .|
+    |# # # # . # # # # .|# . . . .|
+    |# # . # # # # . # #|. . # . .|
+
+    Shafts
+    shaft  threads
+        1  1 6
+        2  2 7
+        3  3 8
+        4  4 9
+        5  5 10
+        6  11
+        7  12
+        8  13
+        9  14
+       10  15
+
+    Uses 10 of 12 shafts. The longest loose span is 4, and the limit is 5.
+
+    """
+  command = "--shafts 12 --max-span 5 --heddles 2 satin:5:10 sateen:5:5"
+  with_tool(() => {
+    expect run_command(command) == CommandResult { stdout: expected }
+  })
+}
+
+test "a shaft fills across the stripes, and the lift plan has the fresh ones" with scenarios {
+  expected = """
+    Steps, best scatter first
+    repeat  rank  nearest ties  steps
+         5     1          2.24  2 3
+
+    Stripes
+    stripe  threads  weave  repeat  step  rank  first tie
+         1  1-4      plain       2     1     -  pick 1
+         2  5-14     satin       5     2     1  pick 1
+         3  15-18    plain       2     1     -  pick 1
+
+    Cloth, 18 threads by 10 picks (# thread up, . thread down, | stripe border)
+    |. # . #|. # # # # . # # # #|. # . #|
+    |# . # .|# # # . # # # # . #|# . # .|
+    |. # . #|# . # # # # . # # #|. # . #|
+    |# . # .|# # # # . # # # # .|# . # .|
+    |. # . #|# # . # # # # . # #|. # . #|
+    |# . # .|. # # # # . # # # #|# . # .|
+    |. # . #|# # # . # # # # . #|. # . #|
+    |# . # .|# . # # # # . # # #|# . # .|
+    |. # . #|# # # # . # # # # .|. # . #|
+    |# . # .|# # . # # # # . # #|# . # .|
+
+    Shafts
+    shaft  threads
+        1  1 3 15
+        2  2 4 16
+        3  5 10
+        4  6 11
+        5  7 12
+        6  8 13
+        7  9 14
+        8  17
+        9  18
+
+    Lift plan
+    pick  shafts up
+       1  2 4 5 6 7 9
+       2  1 3 4 5 7 8
+       3  2 3 5 6 7 9
+       4  1 3 4 5 6 8
+       5  2 3 4 6 7 9
+       6  1 4 5 6 7 8
+       7  2 3 4 5 7 9
+       8  1 3 5 6 7 8
+       9  2 3 4 5 6 9
+      10  1 3 4 6 7 8
+
+    Uses 9 of 12 shafts. The longest loose span is 5, and the limit is 5.
+
+    """
+  command = "--shafts 12 --max-span 5 --heddles 3 --lift-plan plain:4 satin:5:10 plain:4"
+  with_tool(() => {
+    expect run_command(command) == CommandResult { stdout: expected }
+  })
+}
+
+test "a fresh shaft is tied to its stripe's foot, on the screen and in the file" with scenarios {
+  expected = """
+    Steps, best scatter first
+    repeat  rank  nearest ties  steps
+         5     1          2.24  2 3
+
+    Stripes
+    stripe  threads  weave  repeat  step  rank  first tie
+         1  1-12     satin       5     2     1  pick 1
+         2  13-18    plain       2     1     -  pick 1
+
+    Cloth, 18 threads by 10 picks (# thread up, . thread down, | stripe border)
+    |. # # # # . # # # # . #|. # . # . #|
+    |# # # . # # # # . # # #|# . # . # .|
+    |# . # # # # . # # # # .|. # . # . #|
+    |# # # # . # # # # . # #|# . # . # .|
+    |# # . # # # # . # # # #|. # . # . #|
+    |. # # # # . # # # # . #|# . # . # .|
+    |# # # . # # # # . # # #|. # . # . #|
+    |# . # # # # . # # # # .|# . # . # .|
+    |# # # # . # # # # . # #|. # . # . #|
+    |# # . # # # # . # # # #|# . # . # .|
+
+    Shafts
+    shaft  threads
+        1  1 6
+        2  2 7
+        3  3 8
+        4  4 9
+        5  5 10
+        6  11
+        7  12
+        8  13 15
+        9  14 16
+       10  17
+       11  18
+
+    Tie-up
+    treadle  foot   shafts up
+          1  left   2 3 4 5 7
+          2  left   1 2 3 5 6 7
+          3  left   1 3 4 5 6
+          4  left   1 2 3 4 6 7
+          5  left   1 2 4 5 6 7
+          6  right  9 11
+          7  right  8 10
+
+    Treadling
+    pick  treadles
+       1  1 6
+       2  2 7
+       3  3 6
+       4  4 7
+       5  5 6
+       6  1 7
+       7  2 6
+       8  3 7
+       9  4 6
+      10  5 7
+
+    Uses 11 of 16 shafts and 7 of 9 treadles. The longest loose span is 5, and the limit is 6.
+
+    """
+  command = "--shafts 16 --max-span 6 --heddles 2 --treadles 9 --wif floor.wif satin:5:12 plain:6"
+  with_tool(() => {
+    expect run_command(command) == CommandResult { stdout: expected }
+    saved = read_file("floor.wif") else panic("the draft wasn't saved")
+    expect saved.contains("Shafts=11\nTreadles=7\n")
+    expect saved.contains("10=5\n11=6\n12=7\n13=8\n14=9\n15=8\n16=9\n17=10\n18=11\n[TIEUP]\n")
+    expect saved.contains("5=1,2,4,5,6,7\n6=9,11\n7=8,10\n[TREADLING]\n")
+  })
+}
+
+test "with one heddle, each thread has its own shaft" with scenarios {
+  expected = """
+    Stripes
+    stripe  threads  weave  repeat  step  rank  first tie
+         1  1-6      twill       3     1     -  pick 1
+
+    Cloth, 6 threads by 3 picks (# thread up, . thread down, | stripe border)
+    |. # # . # #|
+    |# . # # . #|
+    |# # . # # .|
+
+    Shafts
+    shaft  threads
+        1  1
+        2  2
+        3  3
+        4  4
+        5  5
+        6  6
+
+    Tie-up
+    treadle  foot    shafts up
+          1  either  2 3 5 6
+          2  either  1 3 4 6
+          3  either  1 2 4 5
+
+    Treadling
+    pick  treadles
+       1  1
+       2  2
+       3  3
+
+    Uses 6 of 8 shafts and 3 of 6 treadles. The longest loose span is 2, and the limit is 2.
+
+    """
+  command = "--shafts 8 --max-span 2 --heddles 1 --treadles 6 twill:3:6"
+  with_tool(() => {
+    expect run_command(command) == CommandResult { stdout: expected }
+  })
+}
+
 fn rejection(reason: Str) -> CommandResult {
   CommandResult { exit_code: 1, stderr: "satin: rejected: {reason}\n" }
 }
@@ -295,6 +535,25 @@ test "a rejection for treadles gives the fewest that would do" with scenarios {
       == rejection("these stripes need 8 treadles, and the loom has 7")
     expect run_command("--shafts 16 --max-span 7 --treadles 12 satin:5:10 satin:8:16")
       == rejection("these stripes need 13 treadles, and the loom has 12")
+  })
+}
+
+test "a rejection for shafts counts the fresh ones" with scenarios {
+  with_tool(() => {
+    expect run_command("--shafts 5 --max-span 1 --heddles 2 plain:10")
+      == rejection("these stripes need 6 shafts, and the loom has 5")
+    expect run_command("--shafts 2 --max-span 1 --heddles 2 plain:3 plain:3")
+      == rejection("these stripes need 3 shafts or more, and the loom has 2")
+    expect run_command("--shafts 3 --max-span 1 --heddles 2 plain:3 plain:3")
+      == rejection("within the span limit, these stripes need 4 shafts, and the loom has 3")
+  })
+}
+
+test "the heddles have to be a whole number, and at least 1" with scenarios {
+  with_tool(() => {
+    outcome = run_command("--shafts 8 --max-span 4 --heddles {each(0, -1)} satin:5:10")
+    expect outcome.exit_code == 2 and outcome.stdout == "" and outcome.stderr.contains("at least 1")
+    expect run_command("--shafts 8 --max-span 4 --heddles 2.5 satin:5:10").exit_code == 2
   })
 }
 
@@ -445,6 +704,7 @@ test "a rejection or a mistake leaves the file as it was, or absent" with scenar
     (1, "--shafts 4 --max-span 4 satin:5:5"),
     (1, "--shafts 5 --max-span 4 --treadles 4 satin:5:5"),
     (1, "--shafts 2 --max-span 1 plain:3"),
+    (1, "--shafts 5 --max-span 1 --heddles 2 plain:10"),
     (2, "--shafts 5 --max-span 4 --treadles 5 --lift-plan satin:5:5"),
     (2, "--shafts 5 --max-span 4 satin:5:4"),
     (2, "--shafts 2 --max-span 1 plain:9223372036854775807"),

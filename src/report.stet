@@ -138,6 +138,10 @@ pub fn reason(rejection: Rejection, limits: Limits) -> Text {
       "stripe {at + 1}: no step makes a satin with a repeat of {repeat}; use 5, or 7 or more"
     :too_few_shafts(needed) =>
       "these stripes need {needed} shafts, and the loom has {limits.shafts}"
+    :too_few_shafts_at_best(least) =>
+      "these stripes need {least} shafts or more, and the loom has {limits.shafts}"
+    :too_few_shafts_within_span(needed) =>
+      "within the span limit, these stripes need {needed} shafts, and the loom has {limits.shafts}"
     :too_few_treadles(needed) =>
       "these stripes need {needed} treadles, and the loom has {loom_treadles(limits)}"
     :span_in_stripe(at, span) =>
