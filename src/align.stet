@@ -3,11 +3,13 @@
 // The stripes form a ring, as the last one borders the first, and each border depends only on its
 // two stripes. So the best choice is a shortest path once around the ring, which is found exactly
 // by keeping the cheapest route to each placement of each stripe.
-part proofs/align
+part realign, proofs/align
 
 import ./borders { are_within, border_span, span_after }
 import ./multiples
 import ./stripe { PlacedStripe, Stripe, is_arrangement_of }
+import ./tally { Tally }
+import ./threading { Heddles }
 
 // A step that a stripe may use. The best rank is 0.
 data Candidate { step: Size, rank: Size }
@@ -168,14 +170,7 @@ fn ring_from(
     }
   }
 
-  var routes: List<List<Route?>> = [path[0].no_routes()]
-  routes[0][start] = Route { cost: Cost {}, previous: start }
-  for at, border in joins {
-    invariant routes.size == at + 1 and are_routes_from(start, path, routes, max_span)
-
-    routes.push(cross_border(routes[at], path[at], border, path[at + 1]))
-  }
-
+  routes = routes_from(start, path, joins, max_span)
   prove every other: List<PlacedStripe> {
     if is_ring_of(other, path[..joins.size], max_span) and other[0] == path[0].placement(start) {
       routes[joins.size][start] is not none
@@ -199,6 +194,27 @@ fn ring_from(
 
   proof traced_ring_fits(path, stripes, max_span)
   Ring { cost: closed.cost, stripes: stripes.reversed() }
+}
+
+// The cheapest route from this placement of the first stripe to each placement of each stripe.
+fn routes_from(
+  start: Size,
+  path: [Choices],
+  joins: [List<List<Join>>],
+  max_span: ProofOnly<Int>,
+) -> List<List<Route?>> {
+  proved require is_joined_path(path, joins, max_span)
+  claim result.size == path.size and are_routes_from(start, path, result, max_span)
+
+  var routes: List<List<Route?>> = [path[0].no_routes()]
+  routes[0][start] = Route { cost: Cost {}, previous: start }
+  for at, border in joins {
+    invariant routes.size == at + 1 and are_routes_from(start, path, routes, max_span)
+
+    routes.push(cross_border(routes[at], path[at], border, path[at + 1]))
+  }
+
+  routes
 }
 
 // Extends the routes to the left stripe's placements into routes to the right one's.

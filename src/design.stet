@@ -12,7 +12,7 @@ import ./multiples
 import ./spans
 import ./steps
 import ./stripe { PlacedStripe, Stripe, is_arrangement_of }
-import ./tally { Tally }
+import ./tally { Tally, shafts_needed }
 import ./threading { Heddles, Threading, is_threaded_for, unlimited }
 import ./treadling { Treadling, give_shafts_one_foot }
 import ./weave { Face, Repeat }
@@ -169,15 +169,12 @@ pub fn Design.solve(stripes: [Stripe], limits: Limits) -> Design {
   _ = common_repeat(stripes)  // Refuses a cloth that's too large, before any work is spent on it.
   if rejection_of_weaves(stripes, limits) is some(rejection) { fail rejection }
   chosen_feet = feet_within(stripes, limits)
-  placed = align.arrange(stripes, limits.max_span) else fail rejection_at_border(stripes, limits)
+  usual = align.arrange(stripes, limits.max_span) else fail rejection_at_border(stripes, limits)
+  placed = within_shafts(usual, stripes, limits)
 
   prove placed.map(chosen => chosen.stripe) == stripes
   cloth = Cloth.of(placed)
   threading = Threading.of(cloth, limits.heddles)
-  if threading.lifts.size > limits.shafts {
-    fail Rejection.too_few_shafts_within_span(threading.lifts.size)
-  }
-
   var treadling: Treadling? = none
   if chosen_feet is some(chosen) {
     spec threaded = Draft { stripes: placed, cloth, threading, treadling: none }
@@ -225,6 +222,25 @@ fn rejection_of_weaves(stripes: [Stripe], limits: Limits) -> Rejection? {
   least = tally.least()
   if least <= limits.shafts { return none }
   if tally.is_settled() { :too_few_shafts(least) } else { :too_few_shafts_at_best(least) }
+}
+
+// Keeps the usual arrangement unless it fills too many shafts, and fails only if they all do.
+fn within_shafts(usual: [PlacedStripe], stripes: [Stripe], limits: Limits) -> List<PlacedStripe> {
+  var needed = shafts_needed(usual, limits.heddles), too_few = limits.shafts
+  if needed <= limits.shafts { return usual }
+  if align.arrange_within(stripes, limits.max_span, limits.heddles, limits.shafts) is some(placed) {
+    return placed
+  }
+
+  while needed > too_few + 1 {
+    halfway = (too_few + needed) / 2
+    match align.arrange_within(stripes, limits.max_span, limits.heddles, halfway) {
+      some(better) => needed = shafts_needed(better, limits.heddles)
+      none => too_few = halfway
+    }
+  }
+
+  fail Rejection.too_few_shafts_within_span(needed)
 }
 
 // Each stripe's foot, if the loom has treadles. It fails if it has too few.

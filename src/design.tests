@@ -76,15 +76,19 @@ test "the largest limits are as good as none" {
   expect solved("satin:5:5 satin:8:8", Int.max_value(), Int.max_value()).longest_span == 11
 }
 
-// Compares the solver with the model at every span limit that could make a difference.
-fn check_against_model(bands: [Band]) {
-  text = bands
+fn written(bands: [Band]) -> Text {
+  bands
     .map(band => if band.weave == "plain" {
       "plain:{band.width}"
     } else {
       "{band.weave}:{band.repeat}:{band.width}"
     })
     .join(" ")
+}
+
+// Compares the solver with the model at every span limit that could make a difference.
+fn check_against_model(bands: [Band]) {
+  text = written(bands)
   weavings = model.all_weavings(bands)
   crossings = weavings.map(weaving => weaving.border_spans(bands))
   scores = List.filled_by(weavings.size, at => Score {
@@ -115,9 +119,7 @@ fn check_against_model(bands: [Band]) {
 
   for limit in least..=lengths[lengths.size - 1] {
     found = solved(text, shafts, limit)
-    choices = found.stripes.map(placed => (Int(placed.step), placed.first_tie))
-    at = weavings.find_where(weaving => weaving.choices == choices)
-      else panic("the model has no such weaving")
+    at = weaving_of(found, weavings)
     expect found.cloth.threads == weavings[at].threads
     expect found.longest_span == scores[at].span and scores[at].span <= limit
     expect found.threading.lifts.size == shafts
@@ -194,4 +196,95 @@ test "a lower-ranked step is used only where it saves the design" {
 
 test "among lower-ranked steps too, scatter counts for more than clean borders" {
   check_against_model([band("satin", 13, 13), band("twill", 13, 13)])
+}
+
+test "heddles change the alignment only where that saves the design" {
+  stripes = samples.stripes("plain:151 satin:5:10 plain:149 satin:5:10")
+  limits = Limits { shafts: 8, max_span: 5, treadles: 7, heddles: 150 }
+  usual = Design.solve(stripes, Limits { ..limits, heddles: unlimited })
+
+  roomy = Design.solve(stripes, limits)
+  expect roomy.stripes == usual.stripes and roomy.threading.lifts.size == 8
+
+  tight = Design.solve(stripes, Limits { ..limits, shafts: 7 })
+  expect tight.stripes[2].first_tie != usual.stripes[2].first_tie
+  expect [0, 1, 3].all(at => tight.stripes[at] == usual.stripes[at])
+  expect tight.threading.lifts.size == 7
+  expect tight.treadling?.feet == usual.treadling?.feet
+  expect tight.treadling?.pressed == usual.treadling?.pressed
+}
+
+// Compares the solver with the model at each span limit and shaft count that could matter.
+fn check_heddles_against_model(bands: [Band], heddles: Heddles) {
+  stripes = samples.stripes(written(bands))
+  weavings = model.all_weavings(bands).filter(weaving => weaving.choices[0].1 == 0)
+  scores = weavings.map(
+    weaving => (
+      weaving.shaft_count_with(heddles),
+      Score {
+        span: weaving.longest_span(),
+        cost: (weaving.ranks, weaving.border_spans(bands).sum()),
+      },
+    )
+  )
+  counts = scores.map(((count, _)) => count).sorted()
+
+  for max_span in Set.of(scores.map(((_, score)) => score.span)) {
+    usual = weaving_of(solved(written(bands), Int.max_value(), max_span), weavings)
+    within_span = scores.filter(((_, score)) => score.span <= max_span)
+    fewest = within_span.map(((count, _)) => count).sorted()[0]
+    for shafts in counts[0] - 1..=scores[usual].0 {
+      found = Design.solve(stripes, Limits { shafts, max_span, heddles }) catch Rejection(why) {
+        expect shafts < fewest and match why {
+          :too_few_shafts(needed) => counts.all(count => count == needed)
+          :too_few_shafts_at_best(least) => shafts < least <= counts[0]
+          else => why == :too_few_shafts_within_span(fewest)
+        }
+
+        continue
+      }
+
+      at = weaving_of(found, weavings)
+      (count, score) = scores[at]
+      expect found.threading.lifts.size == count and count <= shafts and score.span <= max_span
+      expect within_span.all(((needed, other)) => needed > shafts or other.cost >= score.cost)
+      expect (at == usual) == (scores[usual].0 <= shafts)
+    }
+  }
+}
+
+fn weaving_of(found: Design, weavings: [model.Weaving]) -> Size {
+  choices = found.stripes.map(placed => (Int(placed.step), placed.first_tie))
+  weavings.find_where(weaving => weaving.choices == choices)
+    else panic("the model has no such weaving")
+}
+
+type FewHeddles = Int where 1 <= it <= 6
+
+test "any three short repeats match the model, with few heddles" (
+  bands: [ShortBand; 3],
+  heddles: FewHeddles,
+) {
+  set_time_limit(120s)
+  check_heddles_against_model(bands.map(short => short.band()), heddles)
+}
+
+test "stripes whose leftover threads could share shafts match the model" {
+  set_time_limit(120s)
+  extra = each(0..3)
+  heddles = each(2..=4)
+  check_heddles_against_model(
+    [band("satin", 5, 6 + extra), band("twill", 5, 7), band("satin", 5, 8)],
+    heddles,
+  )
+  check_heddles_against_model([band("satin", 11, 13 + extra), band("twill", 11, 15)], heddles)
+  check_heddles_against_model(
+    [
+      band("sateen", 8, 10 + extra),
+      band("plain", 2, 3),
+      band("sateen", 8, 13),
+      band("plain", 2, 5),
+    ],
+    heddles,
+  )
 }

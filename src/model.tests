@@ -68,6 +68,22 @@ fn ranked_steps(band: Band) -> List<(Int, Int)> {
 
 pub fn Weaving.shaft_count(self) -> Int { Set.of(@threads).size }
 
+// Each thread joins the shaft of those that rise with it, or starts a fresh one if that's full.
+pub fn Weaving.shaft_count_with(self, heddles: Int) -> Int {
+  var free_heddles = Map<List<Bool>, Int>(), shafts = 0
+  for thread in @threads {
+    edit free = free_heddles.get_or_insert(thread, 0)
+    if free == 0 {
+      shafts += 1
+      free = heddles
+    }
+
+    free -= 1
+  }
+
+  shafts
+}
+
 pub fn Weaving.longest_span(self) -> Int {
   var longest = 0
   for yarn in @threads + @picks() {

@@ -3,7 +3,7 @@
 // Threads always rise together if they have the same face and repeat, and the same pick ties them.
 // Each whole repeat of a stripe has one thread for each tie, whatever its step and alignment. Those
 // only decide the ties of the stripe's leftover threads, which are all different.
-import ./stripe { Stripe }
+import ./stripe { PlacedStripe, Stripe }
 import ./threading { Heddles }
 import ./weave { Face, Repeat }
 
@@ -19,12 +19,26 @@ data Family {
 
 pub type Tally { heddles: Heddles, families: List<Family> }
 
+pub fn shafts_needed(stripes: [PlacedStripe], heddles: Heddles) -> Int {
+  var tally = Tally.of(stripes.map(placed => placed.stripe), heddles)
+  for placed in reverse stripes { tally = tally.placing(placed) }
+  tally.least()
+}
+
 // The count before any step or alignment is chosen.
 pub fn Tally.of(stripes: [Stripe], heddles: Heddles) -> Tally {
   kinds = Set.of(stripes.map(stripe => (stripe.kind.face, stripe.repeat))).keys()
   families = kinds.map(((face, repeat)) => Family.of(stripes, face, repeat, heddles))
   Tally { heddles, families }
 }
+
+// The count once one more of the stripes has its step and alignment.
+pub fn Tally.placing(self, placed: PlacedStripe) -> Tally {
+  Tally { ..self, families: @families.map(family => family.placing(placed, @heddles)) }
+}
+
+// Roughly how easily the rest of the leftovers could go on the shafts that are already started.
+pub fn Tally.room(self) -> Int { @families.sum(family => family.room.sum()) }
 
 // No arrangement needs fewer shafts than this.
 pub fn Tally.least(self) -> Int { @families.sum(family => family.least(@heddles)) }
@@ -43,6 +57,25 @@ fn Family.of(stripes: [Stripe], face: Face, repeat: Repeat, heddles: Heddles) ->
     waiting_threads: members.sum(stripe => stripe.width % repeat),
     waiting_stripes,
     room: List.filled(repeat, min((-load).floor_mod(heddles), waiting_stripes)),
+  }
+}
+
+fn Family.placing(self, placed: PlacedStripe, heddles: Heddles) -> Family {
+  stripe = placed.stripe
+  leftovers = stripe.width % stripe.repeat
+  if stripe.kind.face != @face or stripe.repeat != @repeat or leftovers == 0 { return self }
+
+  var room = copy @room
+  for thread in 0..leftovers {
+    room[(placed.first_tie + placed.step * thread) % @repeat] -= 1
+  }
+
+  Family {
+    ..self,
+    shafts: @shafts + room.count(free => free < 0),
+    waiting_threads: @waiting_threads - leftovers,
+    waiting_stripes: @waiting_stripes - 1,
+    room: room.map(free => min(if free < 0 { heddles - 1 } else { free }, @waiting_stripes - 1)),
   }
 }
 
