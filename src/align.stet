@@ -3,13 +3,12 @@
 // The stripes form a ring, as the last one borders the first, and each border depends only on its
 // two stripes. So the best choice is a shortest path once around the ring, which is found exactly
 // by keeping the cheapest route to each placement of each stripe.
-part realign, proofs/align
+part realign, proofs/align, proofs/realign
 
 import ./borders { are_within, border_span, span_after }
 import ./multiples
 import ./stripe { PlacedStripe, Stripe, is_arrangement_of }
-import ./tally { Tally }
-import ./threading { Heddles }
+import ./tally { Tally, is_slid, sliding_keeps_total }
 
 // A step that a stripe may use. The best rank is 0.
 data Candidate { step: Size, rank: Size }

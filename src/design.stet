@@ -12,7 +12,7 @@ import ./multiples
 import ./spans
 import ./steps
 import ./stripe { PlacedStripe, Stripe, is_arrangement_of }
-import ./tally { Tally, shafts_needed }
+import ./tally { Tally, family_shafts, like_threads, tied_at }
 import ./threading { Heddles, Threading, is_threaded_for, unlimited }
 import ./treadling { Treadling, give_shafts_one_foot }
 import ./weave { Face, Repeat }
@@ -89,7 +89,8 @@ pub spec fn Rejection.is_true_of(self, stripes: [Stripe], limits: Limits) -> Boo
         draft.threading.lifts.size >= least
       }
     }
-    :too_few_shafts_within_span(needed) => needed > limits.shafts
+    :too_few_shafts_within_span(needed) =>
+      needed > limits.shafts and is_fewest_shafts(stripes, limits, needed)
     :too_few_treadles(needed) => limits.treadles is some(treadles)
       and needed > treadles
       and is_fewest_treadles(stripes, needed)
@@ -110,6 +111,34 @@ spec fn always_need(stripes: [Stripe], heddles: Int, shafts: Int) -> Bool {
       draft.threading.lifts.size == shafts
     }
   }
+}
+
+spec fn needs_at_most(
+  placed: [PlacedStripe],
+  stripes: [Stripe],
+  heddles: Int,
+  shafts: Int,
+) -> Bool {
+  every draft: Draft {
+    if draft.stripes == placed and draft.weaves(stripes) and draft.threading.fills(heddles) {
+      draft.threading.lifts.size <= shafts
+    }
+  }
+}
+
+// Whether some arrangement within the span limit does with this many shafts, and none has fewer.
+spec fn is_fewest_shafts(stripes: [Stripe], limits: Limits, shafts: Int) -> Bool {
+  (any placed: List<PlacedStripe> {
+    align.fits(placed, stripes, limits.max_span)
+      and needs_at_most(placed, stripes, limits.heddles, shafts)
+  })
+    and every draft: Draft {
+      if draft.weaves(stripes)
+          and draft.threading.fills(limits.heddles)
+          and borders.are_within(draft.stripes, limits.max_span) {
+        draft.threading.lifts.size >= shafts
+      }
+    }
 }
 
 // Whether some choice of feet does with this many treadles, and no treadling has fewer.
@@ -219,28 +248,67 @@ fn rejection_of_weaves(stripes: [Stripe], limits: Limits) -> Rejection? {
   }
 
   tally = Tally.of(stripes, limits.heddles)
+  proof tally_counts_every_draft(tally, stripes)
   least = tally.least()
   if least <= limits.shafts { return none }
   if tally.is_settled() { :too_few_shafts(least) } else { :too_few_shafts_at_best(least) }
 }
 
 // Keeps the usual arrangement unless it fills too many shafts, and fails only if they all do.
-fn within_shafts(usual: [PlacedStripe], stripes: [Stripe], limits: Limits) -> List<PlacedStripe> {
-  var needed = shafts_needed(usual, limits.heddles), too_few = limits.shafts
-  if needed <= limits.shafts { return usual }
-  if align.arrange_within(stripes, limits.max_span, limits.heddles, limits.shafts) is some(placed) {
-    return placed
+fn within_shafts(
+  usual: List<PlacedStripe>,
+  stripes: [Stripe],
+  limits: Limits,
+) -> List<PlacedStripe> {
+  require stripes.size > 0
+  proved require align.fits(usual, stripes, limits.max_span)
+  claim if fails Rejection(why) { why.is_true_of(stripes, limits) }
+  claim if succeeds {
+    align.fits(result, stripes, limits.max_span)
+      and needs_at_most(result, stripes, limits.heddles, limits.shafts)
   }
 
-  while needed > too_few + 1 {
-    halfway = (too_few + needed) / 2
-    match align.arrange_within(stripes, limits.max_span, limits.heddles, halfway) {
-      some(better) => needed = shafts_needed(better, limits.heddles)
-      none => too_few = halfway
+  claim every draft: Draft {
+    if draft.stripes == usual and draft.weaves(stripes) and draft.keeps(limits) {
+      succeeds and result == usual
     }
   }
 
-  fail Rejection.too_few_shafts_within_span(needed)
+  tally = Tally.of(stripes, limits.heddles)
+  proof tally_counts_every_draft(tally, stripes)
+  if tally.shafts_for(usual) <= limits.shafts { return usual }
+  align.arrange_within(stripes, limits.max_span, tally, limits.shafts)
+    else fail Rejection.too_few_shafts_within_span(fewest_shafts(usual, stripes, tally, limits))
+}
+
+fn fewest_shafts(
+  usual: List<PlacedStripe>,
+  stripes: [Stripe],
+  tally: Tally,
+  limits: Limits,
+) -> Int {
+  proved require align.fits(usual, stripes, limits.max_span)
+  proved require tally.is_for(stripes), tally.heddles == limits.heddles
+  proved require align.need_more_shafts(stripes, limits.max_span, tally, limits.shafts)
+  claim result > limits.shafts and is_fewest_shafts(stripes, limits, result)
+
+  proof tally_counts_every_draft(tally, stripes)
+  var best = usual, too_few = limits.shafts
+  loop {
+    invariant align.fits(best, stripes, limits.max_span)
+    invariant too_few >= limits.shafts
+      and align.need_more_shafts(stripes, limits.max_span, tally, too_few)
+
+    needed = tally.shafts_for(best)
+    prove needs_at_most(best, stripes, limits.heddles, needed)
+    if needed == too_few + 1 { return needed }
+
+    halfway = (too_few + needed) / 2
+    match align.arrange_within(stripes, limits.max_span, tally, halfway) {
+      some(better) => best = better
+      none => too_few = halfway
+    }
+  }
 }
 
 // Each stripe's foot, if the loom has treadles. It fails if it has too few.

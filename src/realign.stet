@@ -15,31 +15,68 @@ data Tail { position: Position, cost: Cost, stripes: List<PlacedStripe> }
 // A placement to try before a tail. Most are never tried, so they share their tail.
 data Lead { tail: Frozen<Tail>, number: Size, cost: Cost, priority: (Cost, Size, Int, Int) }
 
-data Search {
+type Search {
   path: List<Choices>,
   routes: List<List<List<Route?>>>,  // From each of the first stripe's candidates.
   max_span: Int,
   shafts: Int,
+}
+  claim @path.size > 1 and @path[@path.size - 1] == @path[0]
+  claim @routes.size == @path[0].candidates.size and every first, routes in @routes {
+    routes.size == @path.size
+      and are_routes_from(first * @path[0].stripe.repeat, @path, routes, @max_span)
+  }
+
+pub spec fn need_more_shafts(stripes: [Stripe], max_span: Int, tally: Tally, shafts: Int) -> Bool {
+  every placed: List<PlacedStripe> {
+    if fits(placed, stripes, max_span) { tally.total(placed, placed.size) > shafts }
+  }
 }
 
 // The best arrangement that keeps the span limit on this many shafts, if there is one.
 pub fn arrange_within(
   stripes: [Stripe],
   max_span: Int,
-  heddles: Heddles,
+  tally: Tally,
   shafts: Int,
 ) -> List<PlacedStripe>? {
   require stripes.size > 0
+  proved require tally.is_for(stripes)
+  claim if result is some(placed) {
+    fits(placed, stripes, max_span) and tally.total(placed, placed.size) <= shafts
+  }
+
+  claim if result is none { need_more_shafts(stripes, max_span, tally, shafts) }
 
   choices = stripes.map(stripe => Choices.of(stripe))
   top_ranked = choices.map(all => all.top_ranked())
-  tally = Tally.of(stripes, heddles)
-  ring = Search.of(top_ranked, max_span, shafts).best_ring(tally)
-  if ring is not none or top_ranked == choices { return ring }
-  Search.of(choices, max_span, shafts).best_ring(tally)
+  prove every placed: List<PlacedStripe> {
+    if is_chosen_from(placed, top_ranked) or is_chosen_from(placed, choices) {
+      is_arrangement_of(placed, stripes)
+    }
+  }
+
+  // As in `arrange`, nothing can beat the top-ranked steps if they fit.
+  if top_ranked != choices
+      and Search.of(top_ranked, max_span, shafts).best_ring(tally) is some(ring) {
+    return ring
+  }
+
+  full = Search.of(choices, max_span, shafts)
+  prove every placed: List<PlacedStripe> {
+    if fits(placed, stripes, max_span) and tally.total(placed, placed.size) <= shafts {
+      any slid: List<PlacedStripe> { full.starts_before(slid, full.routes.size, tally) }
+    }
+  } by {
+    first_pick_is_enough(full, stripes, tally, placed)
+  }
+
+  full.best_ring(tally)
 }
 
 fn Search.of(choices: [Choices], max_span: Int, shafts: Int) -> Search {
+  claim result.choices() == choices and result.max_span == max_span and result.shafts == shafts
+
   path = choices + [choices[0]]
   joins = List.filled_by(choices.size, at => allowed_joins(path[at], path[at + 1], max_span))
   limit: ProofOnly<Int> = proof_only(max_span)
@@ -51,20 +88,48 @@ fn Search.of(choices: [Choices], max_span: Int, shafts: Int) -> Search {
 }
 
 fn Search.best_ring(self, tally: Tally) -> List<PlacedStripe>? {
+  proved require awaits_any(tally, @choices())
+  claim if result is some(ring) { @fits(ring, tally) }
+  claim if result is none {
+    every ring: List<PlacedStripe> { not @starts_before(ring, @routes.size, tally) }
+  }
+
   var leads = Heap<Lead>(), seen = Set<Position>()
   for first in 0..@routes.size {
+    invariant every lead in leads.items() { @is_lead(lead, tally) }
+    invariant every ring: List<PlacedStripe> {
+      if @starts_before(ring, first, tally) { @has_lead(leads.items(), ring, @path.size) }
+    }
+
     position = Position { first, at: @path.size - 1, number: @path[0].number(first, 0), tally }
     @add_leads(edit leads, Frozen.of(Tail { position, cost: Cost {}, stripes: [] }))
   }
 
   loop {
+    invariant every lead in leads.items() { @is_lead(lead, tally) }
+    invariant every ring: List<PlacedStripe> {
+      if @starts_before(ring, @routes.size, tally) { @has_lead(leads.items(), ring, @path.size) }
+    }
+
+    // So nothing is lost by skipping a position that's been seen.
+    invariant every ring: List<PlacedStripe> {
+      every known in seen {
+        if @finishes(ring, known) { @has_lead(leads.items(), ring, known.at) }
+      }
+    }
+
     lead = try leads.pop(is_more_promising)
     position = @step_back(lead.tail.position, lead.number)
     if seen.has(position) { continue }
     seen.add(position)
 
     stripes = [@path[position.at].placed(lead.number)] + lead.tail.stripes
-    if position.at == 0 { return stripes }
+    proof tail_grows(self, lead.tail.value, position, stripes, tally)
+    if position.at == 0 {
+      proof whole_tail_fits(self, lead.tail.value, position, stripes, tally)
+      return stripes
+    }
+
     @add_leads(edit leads, Frozen.of(Tail { position, cost: lead.cost, stripes }))
   }
 }
@@ -72,15 +137,42 @@ fn Search.best_ring(self, tally: Tally) -> List<PlacedStripe>? {
 fn is_more_promising(lead: Lead, other: Lead) -> Bool { lead.priority < other.priority }
 
 fn Search.step_back(self, from: Position, number: Size) -> Position {
+  proved require @can_step(from, number)
+  claim result.number == number and @is_step(from, result)
+  claim every ring: List<PlacedStripe> {
+    if @leads_to(ring, from, number) { @finishes(ring, result) }
+  }
+
   at = from.at - 1
   Position { first: from.first, at, number, tally: from.tally.placing(@path[at].placed(number)) }
 }
 
 // Adds each placement of the stripe before the tail, unless it's sure to break a limit.
 fn Search.add_leads(self, edit leads: Heap<Lead>, tail: Frozen<Tail>) {
+  proved require @has(tail.position), tail.position.at > 0
+  claim @only_adds_steps(old leads.items(), leads.items(), tail.value)
+  claim every ring: List<PlacedStripe> {
+    if @finishes(ring, tail.position) { @has_lead(leads.items(), ring, tail.position.at) }
+  } by {
+    prove @leads_to(ring, tail.position, @number_before(ring, tail.position))
+  }
+
   from = tail.position
   left = @path[from.at - 1]
   for number, span in left.spans_into(@path[from.at].placed(from.number)) {
+    invariant @only_adds_steps(old leads.items(), leads.items(), tail.value)
+    invariant every ring: List<PlacedStripe> {
+      every done in 0..number {
+        if @leads_to(ring, from, done) { @has_lead(leads.items(), ring, from.at) }
+      }
+    }
+
+    prove every ring: List<PlacedStripe> {
+      if @leads_to(ring, from, number) { @can_step(from, number) }
+    } by {
+      ring_can_step(self, ring, from, number)
+    }
+
     route = @routes[from.first][from.at - 1][number] else continue
     if span > @max_span { continue }
     tally = @step_back(from, number).tally
@@ -102,6 +194,17 @@ fn Cost.plus(self, other: Cost) -> Cost {
 
 // The longest span across the border, from each placement into the next stripe.
 fn Choices.spans_into(self, after: PlacedStripe) -> List<Int> {
+  claim result.size == @count()
+  claim every number, span in result { span == border_span(@placement(number), after) } by {
+    slide = (-(number % @stripe.repeat)).floor_mod(@stripe.repeat.gcd(after.stripe.repeat))
+    borders.only_the_slide_matters(
+      @placement(number),
+      after,
+      @unslid(number / @stripe.repeat),
+      after.slid(slide),
+    )
+  }
+
   by_slide = List.filled_by(
     @candidates.size,
     candidate => borders.spans_by_slide(@placed(@number(candidate, 0)), after),

@@ -1,4 +1,6 @@
 // Puts each thread on a lifting shaft.
+part proofs/threading
+
 import ./cloth { Cloth }
 
 // How many threads each shaft can carry.
@@ -33,12 +35,40 @@ pub spec fn Threading.fills(self, heddles: Int) -> Bool {
     }
 }
 
+// Threads share a shaft only if they rise together, and those are parted only by a full shaft.
+pub proof fn only_a_full_shaft_parts_threads(
+  threading: Threading,
+  cloth: Cloth,
+  heddles: Heddles,
+  a: Size,
+  b: Size,
+) {
+  require is_threaded_for(threading, cloth), threading.fills(heddles)
+  require a < cloth.threads.size, b < cloth.threads.size
+
+  spec shaft_of = threading.shaft_of
+  claim if shaft_of[a] == shaft_of[b] { cloth.threads[a] == cloth.threads[b] }
+  claim if shaft_of[a] < shaft_of[b] and cloth.threads[a] == cloth.threads[b] {
+    load(shaft_of, shaft_of[a]) == heddles and heddles < cloth.threads.size
+  }
+}
+
 // Numbers the shafts in the order that the threads first need them.
 pub fn Threading.of(cloth: Cloth, heddles: Heddles = unlimited) -> Threading {
   claim is_threaded_for(result, cloth) and result.fills(heddles)
 
   var lifts = List<List<Bool>>(), loads = List<Int>(), shaft_of = List<Size>()
   for thread in cloth.threads {
+    invariant loads.size == lifts.size
+      and every shaft, threads in loads { threads == load(shaft_of, shaft) and threads <= heddles }
+
+    // Of the shafts that lift alike, only the latest can have room.
+    invariant every fresh in 0..lifts.size {
+      every shaft in 0..fresh {
+        if lifts[shaft] == lifts[fresh] { loads[shaft] == heddles }
+      }
+    }
+
     shaft = match lifts.find_last_where(lift => lift == thread) {
       some(latest) if loads[latest] < heddles => latest
       else => lifts.size

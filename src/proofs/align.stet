@@ -261,9 +261,9 @@ spec fn crosses(
     }
 }
 
-spec fn are_routes_from(start: Size, path: [Choices], routes: [List<Route?>], limit: Int) -> Bool {
+spec fn are_routes_from(start: Int, path: [Choices], routes: [List<Route?>], limit: Int) -> Bool {
   0 < routes.size <= path.size
-    and start < routes[0].size
+    and 0 <= start < routes[0].size
     and routes[0].size == path[0].count()
     and (every number, route in routes[0] { (route is not none) == (number == start) })
     and every at in 1..routes.size {
@@ -291,7 +291,7 @@ spec fn Choices.number_of(self, placed: PlacedStripe) -> Int {
 
 // A route reaches each stripe of any ring that fits, and then its first stripe again.
 proof fn ring_is_reached(
-  start: Size,
+  start: Int,
   path: [Choices],
   routes: [List<Route?>],
   limit: Int,
@@ -344,6 +344,7 @@ spec fn slid_to_first_pick(
 
   require stripes.size > 0, is_ring_of(stripes, choices, limit)
   claim is_ring_of(result, choices, limit) and result[0].first_tie == 0
+  claim is_slid(result, stripes, -stripes[0].first_tie)
 
   picks = -stripes[0].first_tie
   slid = stripes.map(placed => placed.slid(picks))

@@ -1,5 +1,5 @@
-// Why the shafts can be counted before any step or alignment is chosen. Each thread follows a
-// pattern, a stripe has every pattern of its face and repeat, and no two patterns lift alike.
+// Why the shafts can be counted without weaving the cloth. Each thread follows a pattern, a stripe
+// has every pattern of its face and repeat, and no two patterns lift alike.
 part of design
 
 // How a thread rises and falls: it's tied once in each repeat, at this pick.
@@ -54,14 +54,32 @@ spec fn all_patterns(families: [(Face, Repeat)]) -> List<Pattern> {
   all_patterns(families[..families.size - 1]) + added
 }
 
-proof fn each_pattern_has_one_shaft(draft: Draft, stripes: [Stripe], families: [(Face, Repeat)]) {
-  require draft.weaves(stripes), families.all_distinct(family => family)
+proof fn tally_counts_every_draft(tally: Tally, stripes: [Stripe]) {
+  require tally.is_for(stripes)
+  claim every draft: Draft {
+    if draft.weaves(stripes) and draft.threading.fills(tally.heddles) {
+      draft.threading.lifts.size == tally.total(draft.stripes, stripes.size)
+    }
+  } by {
+    each_pattern_has_its_own_shafts(draft, stripes, tally.kinds(), tally.heddles)
+  }
+}
+
+proof fn each_pattern_has_its_own_shafts(
+  draft: Draft,
+  stripes: [Stripe],
+  families: [(Face, Repeat)],
+  heddles: Heddles,
+) {
+  require draft.weaves(stripes), draft.threading.fills(heddles)
+  require families.all_distinct(family => family)
   require every stripe in stripes { families.has((stripe.kind.face, stripe.repeat)) }
   require every family in families {
     any stripe in stripes { family == (stripe.kind.face, stripe.repeat) }
   }
 
-  claim draft.threading.lifts.size == families.sum(((_, repeat)) => repeat)
+  claim draft.threading.lifts.size
+    == families.sum(((face, repeat)) => family_shafts(draft.stripes, face, repeat, heddles))
 
   picks = draft.cloth.pick_count
   lifts = draft.threading.lifts
@@ -84,8 +102,6 @@ proof fn each_pattern_has_one_shaft(draft: Draft, stripes: [Stripe], families: [
     patterns_lift_differently(a, b, picks)
   }
 
-  pigeonhole(patterns, pattern => pattern.lift(picks), lifts)
-
   prove every x in 0..draft.cloth.threads.size {
     any pattern in patterns { draft.cloth.threads[x] == pattern.lift(picks) }
   } by {
@@ -95,18 +111,122 @@ proof fn each_pattern_has_one_shaft(draft: Draft, stripes: [Stripe], families: [
     prove patterns.has(pattern_of(draft.stripes[at], x - start))
   }
 
-  no_more_shafts_than_lifts(
-    draft.threading,
-    draft.cloth,
-    patterns.map(pattern => pattern.lift(picks)),
+  each_shaft_has_one_pattern(lifts, patterns, picks)
+  prove every pattern in patterns {
+    followers(lifts, pattern, picks) == pattern.shafts_in(draft.stripes, heddles)
+  } by {
+    threading.like_threads_take_just_enough(
+      draft.threading,
+      draft.cloth,
+      heddles,
+      pattern.lift(picks),
+    )
+    cloth_has_like_threads(draft, stripes, pattern, stripes.size)
+  }
+
+  sum_same(
+    patterns,
+    pattern => followers(lifts, pattern, picks),
+    pattern => pattern.shafts_in(draft.stripes, heddles),
   )
+  patterns_add_up_by_family(families, draft.stripes, heddles)
 }
 
-proof fn no_more_shafts_than_lifts(threading: Threading, cloth: Cloth, lifts: [List<Bool>]) {
-  require is_threaded_for(threading, cloth), every thread in cloth.threads { lifts.has(thread) }
-  claim threading.lifts.size <= lifts.size
+// How many of these threads or shafts follow the pattern.
+spec fn followers(lifts: [List<Bool>], pattern: Pattern, picks: Size) -> Int {
+  lifts.count(own => own == pattern.lift(picks))
+}
 
-  pigeonhole(threading.lifts, lift => lift, lifts)
+spec fn Pattern.shafts_in(self, ring: [PlacedStripe], heddles: Heddles) -> Int {
+  like_threads(ring, ring.size, @face, @repeat, @tie).ceil_div(heddles)
+}
+
+proof fn patterns_add_up_by_family(
+  families: [(Face, Repeat)],
+  ring: [PlacedStripe],
+  heddles: Heddles,
+) {
+  claim all_patterns(families).sum(pattern => pattern.shafts_in(ring, heddles))
+    == families.sum(((face, repeat)) => family_shafts(ring, face, repeat, heddles))
+
+  if families.size > 0 {
+    patterns_add_up_by_family(families[..families.size - 1], ring, heddles)
+  }
+}
+
+proof fn each_shaft_has_one_pattern(lifts: [List<Bool>], patterns: [Pattern], picks: Size) {
+  require patterns.all_distinct(pattern => pattern.lift(picks))
+  require every lift in lifts {
+    any pattern in patterns { lift == pattern.lift(picks) }
+  }
+
+  claim lifts.size == patterns.sum(pattern => followers(lifts, pattern, picks))
+
+  if lifts.last() is some(last)
+      and patterns.find_where(pattern => last == pattern.lift(picks)) is some(at) {
+    earlier = lifts[..lifts.size - 1]
+    each_shaft_has_one_pattern(earlier, patterns, picks)
+    sum_differs_at(
+      patterns,
+      at,
+      pattern => followers(lifts, pattern, picks),
+      pattern => followers(earlier, pattern, picks),
+    )
+  }
+}
+
+proof fn cloth_has_like_threads(draft: Draft, stripes: [Stripe], pattern: Pattern, count: Int) {
+  require draft.weaves(stripes),
+    pattern.is_possible(draft.cloth.pick_count),
+    0 <= count <= stripes.size
+
+  spec end = threads_before(draft.stripes, count)
+  claim end <= draft.cloth.threads.size
+    and followers(draft.cloth.threads[..end], pattern, draft.cloth.pick_count)
+      == like_threads(draft.stripes, count, pattern.face, pattern.repeat, pattern.tie)
+
+  decreases count
+
+  if count > 0 {
+    cloth_has_like_threads(draft, stripes, pattern, count - 1)
+    last = draft.stripes[count - 1]
+    stripe_has_like_threads(
+      draft.cloth,
+      last,
+      threads_before(draft.stripes, count - 1),
+      pattern,
+      last.stripe.width,
+    )
+  }
+}
+
+proof fn stripe_has_like_threads(
+  cloth: Cloth,
+  placed: PlacedStripe,
+  start: Int,
+  pattern: Pattern,
+  threads: Int,
+) {
+  require has_stripe(cloth, placed, start), placed.stripe.allows(placed.step)
+  require pattern.is_possible(cloth.pick_count), 0 <= threads <= placed.stripe.width
+
+  spec is_member =
+    pattern.face == placed.stripe.kind.face and pattern.repeat == placed.stripe.repeat
+  claim followers(cloth.threads[..start + threads], pattern, cloth.pick_count)
+    == followers(cloth.threads[..start], pattern, cloth.pick_count)
+      + if is_member { tied_at(placed, threads, pattern.tie) } else { 0 }
+
+  decreases threads
+
+  if threads > 0 {
+    stripe_has_like_threads(cloth, placed, start, pattern, threads - 1)
+    last = pattern_of(placed, threads - 1)
+    thread_follows_pattern(cloth, placed, start, threads - 1)
+    stripe_has_pattern(cloth, placed, start, last)
+    if last.lift(cloth.pick_count) == pattern.lift(cloth.pick_count) {
+      patterns_lift_differently(last, pattern, cloth.pick_count)
+    }
+  }
 }
 
 proof fn thread_follows_pattern(cloth: Cloth, placed: PlacedStripe, start: Int, thread: Int) {
