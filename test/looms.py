@@ -1,13 +1,14 @@
 #!/usr/bin/env python3
 """Weaves from what the built program prints and saves, as a weaver would, and compares the grid."""
+import collections
 import itertools
 import os
 import random
 import subprocess
 
 
-def run(stripes, *options):
-    command = [os.environ["PROGRAM"], "--shafts=200", "--max-span=200", *options, *stripes]
+def run(stripes, *options, shafts=100_000):
+    command = [os.environ["PROGRAM"], f"--shafts={shafts}", "--max-span=200", *options, *stripes]
     return subprocess.run(command, capture_output=True, text=True, timeout=120)
 
 
@@ -106,6 +107,49 @@ def check(stripes):
     assert not os.path.exists("cloth.wif")
 
 
+def check_threading(draft, heddles):
+    """Threads that rise together fill one shaft after another, from left to right."""
+    seen, shafts = collections.Counter(), {}
+    for at, thread in enumerate(zip(*(line[1::2] for line in draft["Cloth,"])), start=1):
+        shafts.setdefault((thread, seen[thread] // heddles), []).append(at)
+        seen[thread] += 1
+    assert list(table(draft["Shafts"]).values()) == list(shafts.values())
+
+
+def check_heddles(stripes, heddles):
+    """Only the shafts change, and each loom still weaves the grid."""
+    fewest = run(stripes, "--treadles=1").stderr.split(" need ")[1].split()[0]
+    for loom in ["--lift-plan", "--treadles=100000", f"--treadles={fewest}"]:
+        usual = sections_of(run(stripes, loom))
+        result = run(stripes, loom, f"--heddles={heddles}", "--wif=cloth.wif")
+        draft = sections_of(result)
+        assert list(draft) == list(usual)
+        check_threading(draft, heddles)
+        used = len(table(draft["Shafts"]))
+        assert f"Uses {used} of " in result.stdout
+
+        if "Lift" in draft:
+            assert wif_lists("LIFTPLAN") == table(draft["Lift"])
+            lifts = table(draft["Lift"]).values()
+        else:
+            tie_up, treadling = table(draft["Tie-up"], skip=1), table(draft["Treadling"])
+            assert (wif_lists("TIEUP"), wif_lists("TREADLING")) == (tie_up, treadling)
+            lifts = [[up for at in pressed for up in tie_up[at]] for pressed in treadling.values()]
+            feet = [line.split()[1] for line in draft["Tie-up"][1:]]
+            assert feet == [line.split()[1] for line in usual["Tie-up"][1:]]
+            assert len({(feet[at - 1], up) for at in tie_up for up in tie_up[at]}) == used
+        unchanged = {title: usual[title] for title in usual.keys() - {"Shafts", "Lift", "Tie-up"}}
+        check_weaves(draft, unchanged, lifts)
+
+    # With a shaft fewer, the design is either realigned to fit or rejected.
+    result = run(stripes, f"--heddles={heddles}", shafts=used - 1)
+    if result.returncode == 1:
+        assert result.stdout == "" and f" need {used} shafts" in result.stderr
+    else:
+        check_threading(sections_of(result), heddles)
+        assert len(table(sections_of(result)["Shafts"])) < used
+
+
 def random_stripe(rng):
     kind = rng.choice(["satin", "sateen", "twill", "twill", "plain"])
     if kind == "plain":
@@ -123,3 +167,12 @@ for _ in range(150):
 # A hundred stripes, and a repeat of 27,720 picks.
 check(["satin:8:8", "twill:3:4", "sateen:5:5", "plain:2", "twill:6:6"] * 20)
 check([f"satin:{repeat}:{repeat}" for repeat in (5, 7, 8, 9, 11)])
+
+for _ in range(150):
+    design, count = [random_stripe(rng) for _ in range(rng.randint(1, 7))], rng.randint(1, 4)
+    print(f"--heddles={count}", *design)
+    check_heddles(design, count)
+
+# The heddles of a real loom, and a warp of 36,000 threads that each have their own shaft.
+check_heddles(["plain:120", "satin:5:10"] * 4, 150)
+check_heddles(["satin:8:16", "sateen:5:15", "plain:5"] * 1000, 1)

@@ -9,8 +9,8 @@ import subprocess
 MAX_SECONDS = 20
 
 
-def run(stripes, max_span):
-    command = [os.environ["PROGRAM"], "--shafts=200", f"--max-span={max_span}", *stripes]
+def run(stripes, max_span, shafts=200):
+    command = [os.environ["PROGRAM"], f"--shafts={shafts}", f"--max-span={max_span}", *stripes]
     return subprocess.run(command, capture_output=True, text=True, timeout=MAX_SECONDS)
 
 
@@ -37,3 +37,13 @@ twills = [f"twill:{repeat}:{repeat}" for repeat in repeats]
 command = [os.environ["PROGRAM"], "--shafts=99999", "--max-span=999", "--treadles=12", *twills]
 result = subprocess.run(command, capture_output=True, text=True, timeout=2)
 assert "need 17975160 treadles" in result.stderr, result.stderr
+
+# Twenty stripes that end partway through a repeat are realigned for fewer and fewer shafts, until
+# they're rejected with the last count that did.
+for _ in range(5):
+    ring = [f"{kind}:{rng.randrange(20, 60)}" for kind in ["satin:8", "plain"] * 10]
+    print(*ring)
+    used = 200
+    while (result := run(["--heddles=5", *ring], 9, shafts=used - 1)).returncode == 0:
+        used = int(re.search(r"Uses (\d+)", result.stdout)[1])
+    assert f"need {used} shafts" in result.stderr, result.stderr
