@@ -300,7 +300,6 @@ fn fewest_shafts(
       and align.need_more_shafts(stripes, limits.max_span, tally, too_few)
 
     needed = tally.shafts_for(best)
-    prove needs_at_most(best, stripes, limits.heddles, needed)
     if needed == too_few + 1 { return needed }
 
     halfway = (too_few + needed) / 2

@@ -150,7 +150,6 @@ proof fn ring_can_step(search: Search, ring: List<PlacedStripe>, from: Position,
   claim search.can_step(from, number)
 
   spec start = from.first * search.path[0].stripe.repeat
-  prove search.path[0].placement(start) == ring[0]
   prove span_after(ring, from.at - 1) <= search.max_span
   if from.at > 1 {
     ring_is_reached(
@@ -215,5 +214,4 @@ proof fn first_pick_is_enough(
   slid = slid_to_first_pick(ring, search.choices(), search.max_span)
   sliding_keeps_total(tally, stripes, ring, slid, -ring[0].first_tie)
   prove slid[0] == search.path[0].unslid(search.path[0].candidate_of(slid[0]))
-  prove search.starts_before(slid, search.routes.size, tally)
 }

@@ -124,11 +124,6 @@ proof fn each_pattern_has_its_own_shafts(
     cloth_has_like_threads(draft, stripes, pattern, stripes.size)
   }
 
-  sum_same(
-    patterns,
-    pattern => followers(lifts, pattern, picks),
-    pattern => pattern.shafts_in(draft.stripes, heddles),
-  )
   patterns_add_up_by_family(families, draft.stripes, heddles)
 }
 
@@ -222,7 +217,6 @@ proof fn stripe_has_like_threads(
     stripe_has_like_threads(cloth, placed, start, pattern, threads - 1)
     last = pattern_of(placed, threads - 1)
     thread_follows_pattern(cloth, placed, start, threads - 1)
-    stripe_has_pattern(cloth, placed, start, last)
     if last.lift(cloth.pick_count) == pattern.lift(cloth.pick_count) {
       patterns_lift_differently(last, pattern, cloth.pick_count)
     }

@@ -320,28 +320,6 @@ proof fn placing_keeps_total(
       a_repeat_has_each_tie_once(ring[at], ring[at].stripe.width % before.repeat, tie)
     }
   }
-
-  sums_differ_by_count(
-    room,
-    room.size,
-    tie => before.fresh(ring, at + 1, heddles, tie),
-    tie => after.fresh(ring, at, heddles, tie),
-  )
-}
-
-proof fn sums_differ_by_count(
-  room: [Int],
-  ties: Int,
-  before: fn(Int) -> Int,
-  after: fn(Int) -> Int,
-) {
-  require 0 <= ties <= room.size,
-    every tie, free in room { before(tie) == after(tie) + Int(free < 0) }
-  claim range_list(0, ties).sum(before)
-    == range_list(0, ties).sum(after) + room[..ties].count(free => free < 0)
-  decreases ties
-
-  if ties > 0 { sums_differ_by_count(room, ties - 1, before, after) }
 }
 
 // The leftovers go in the room that there is, or else on fresh shafts, which each take only so
@@ -370,9 +348,6 @@ proof fn leftovers_need_room(
     tie = ties - 1
     leftovers_need_room(family, ring, count, heddles, tie)
     tie_has_its_share(ring, count, family.face, family.repeat, tie)
-    prove extras(ring, count, family.face, family.repeat, tie)
-      <= family.room[tie]
-        + family.fresh(ring, count, heddles, tie) * min(heddles, family.waiting_stripes)
   }
 }
 
@@ -387,7 +362,6 @@ pub proof fn sliding_keeps_total(
   require tally.is_for(stripes), is_arrangement_of(ring, stripes), is_slid(slid, ring, picks)
   claim tally.total(slid, slid.size) == tally.total(ring, ring.size)
 
-  prove is_arrangement_of(slid, stripes)
   prove every kind in tally.kinds() {
     family_shafts(slid, kind.0, kind.1, tally.heddles)
       == family_shafts(ring, kind.0, kind.1, tally.heddles)
