@@ -30,7 +30,7 @@
 - Threads fill the shafts from left to right, across all the stripes, and the loads aren't evened out. Fresh shafts count against the loom's.
 - `--heddles` changes the steps or the alignment only if the usual design would then need more shafts than the loom has. The best of those that fit is taken instead. The feet and the treadling never change.
 - A rejection for shafts counts the fresh ones. Where the alignment could change the count, it gives one that no alignment gets below, and says "or more". If the loom has that many and still nothing fits, that fault is named last, with the fewest shafts that would do within the span limit.
-- A rejection names only the first fault found: a stripe's own weave, then the shafts, then the treadles, then the borders. One for a border gives the least limit that would be accepted, and names the first border that needs that limit however it's arranged. If there's none, it says "one of the borders".
+- A rejection names only the first fault found: a stripe's own weave, then the shafts, then the treadles, then the borders. One for a border gives the least limit that any arrangement keeps, whatever shafts that one needs, and names the first border that needs that limit however it's arranged. If there's none, it says "one of the borders".
 - A grid of more than 2^48 cells, which no memory could hold, is refused with exit code 2, before any other fault is looked for. There's no lower cap.
 - `--lift-plan`, `--treadles` and `--wif` never change the design that's chosen.
 - If the loom has a treadle for each different set of raised shafts, one is pressed at a time, even where two feet would need fewer.
