@@ -8,7 +8,7 @@ One bug was found, and no wrong draft or wrong rejection.
 - Odd and huge numbers, malformed stripes, and options given twice.
 - `--wif` through a link, a dangling link and a loop, to a pipe, a folder and standard output, with odd names, from eight commands at once, and with the write cut short, which kept the old file.
 - Two million threads, 10,000 stripes, and ten stripes with repeats near 50. Each took under a second.
-- About 12,000 designs that nearly fill the heddles of a loom with 8 to 40 shafts. About one in 150 was still running after 8 seconds.
+- About 12,000 designs that nearly fill the heddles of a loom with 8 to 40 shafts. Of those, 71 were still running after 8 seconds.
 
 ### Bug 1: with `--heddles`, a loom that's nearly full can take minutes and many gigabytes, with no answer
 Both inputs are damask stripes with a repeat of 8, at a real loom's size.
