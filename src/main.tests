@@ -718,6 +718,27 @@ test "a rejection or a mistake leaves the file as it was, or absent" with scenar
   })
 }
 
+test "a stripe isn't taken for a forgotten file name" with scenarios {
+  (name, command) = each(
+    ("plain:4", "--shafts 8 --max-span 4 satin:5:5 --wif plain:4"),
+    ("satin:5:10", "--shafts 12 --max-span 5 --wif=satin:5:10 sateen:5:5"),
+  )
+  with_tool(() => {
+    outcome = run_command(command)
+    expect outcome.exit_code == 2 and outcome.stdout == "" and outcome.stderr.contains("./NAME")
+    expect read_file(name) is none
+  })
+}
+
+test "a file may be named after a weave, if it can't be mistaken for a stripe" with scenarios {
+  name = each("./plain:4", "plain", "satin.wif", "satins:5:5", "my-twill:4:4")
+  command = "--shafts 8 --max-span 4 satin:5:5"
+  with_tool(() => {
+    expect run_command("{command} --wif {name}") == run_command(command)
+    expect read_file(name.trim_prefix("./")) is not none
+  })
+}
+
 test "a file that can't be written is named, and no draft is printed" with scenarios {
   with_tool(() => {
     write_file("taken", "a file, not a folder\n")
