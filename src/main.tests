@@ -730,6 +730,18 @@ test "a stripe isn't taken for a forgotten file name" with scenarios {
   })
 }
 
+test "no option swallows a stripe of any weave, even a mistyped one" with scenarios {
+  option = each("--shafts", "--max-span", "--heddles", "--treadles", "--wif")
+  word = "{each(stripe.Kind.all).name}:{each("5:5", "4", "")}"
+  limits = ["--shafts 99", "--max-span 99"].filter(limit => not limit.starts_with(option))
+  command = "{limits.join(" ")} twill:3:3 {option}{each(" ", "=")}{word}"
+  with_tool(() => {
+    outcome = run_command(command)
+    expect outcome.exit_code == 2 and outcome.stdout == "" and outcome.stderr.contains(option)
+    expect read_file(word) is none
+  })
+}
+
 test "a file may be named after a weave, if it can't be mistaken for a stripe" with scenarios {
   name = each("./plain:4", "plain", "satin.wif", "satins:5:5", "my-twill:4:4")
   command = "--shafts 8 --max-span 4 satin:5:5"
