@@ -22,7 +22,7 @@ data Options {
   // how many treadles a floor loom has, to print its tie-up and treadling
   treadles: Positive?,
   // also write the draft to this file, in the weavers' exchange format
-  wif: cli.File?,
+  wif: DraftFile?,
   // satin:REPEAT:THREADS, or the same with sateen or twill, or plain:THREADS
   stripes: Operands,
 } where not lift_plan or treadles is none, "give --lift-plan or --treadles, but not both"
@@ -32,6 +32,11 @@ Options is cli.Cli { wif as "--wif FILE", stripes as "STRIPE" }
 type Positive = Int where it >= 1, "has to be at least 1"
 type Operands = List<Text> where it.size > 0
 type BadStripe { number: Int, mistake: stripe.Mistake }
+
+// If the name is forgotten, the next stripe ends up in its place.
+type DraftFile = cli.File
+  where not stripe.starts_with_weave(it.text()),
+    "needs a file name, and this looks like a stripe; write ./NAME if you meant it"
 
 const rejected: u8 = 1
 const bad_usage: u8 = 2

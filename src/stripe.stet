@@ -39,6 +39,11 @@ pub fn parse(text: Str) -> Stripe {
   Stripe { kind, repeat, width }
 }
 
+// Whether this is likely to be meant as a stripe, even if the rest of it is mistyped.
+pub fn starts_with_weave(text: Str) -> Bool {
+  Kind.all.any(kind => text.starts_with("{kind.name}:"))
+}
+
 fn parse_number(text: Str) -> Int {
   if text.is_empty() or not text.bytes.all(byte => byte.is_digit()) { fail Mistake.not_a_number }
   text.to_int() else fail Mistake.too_large
