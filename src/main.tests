@@ -501,6 +501,97 @@ test "with one heddle, each thread has its own shaft" with scenarios {
   })
 }
 
+test "a draft says so if the heddles gave it a worse step" with scenarios {
+  expected = """
+    Steps, best scatter first
+    repeat  rank  nearest ties  steps
+        13     1          3.61  5 8
+        13     2          3.16  3 4 9 10
+        13     3          2.24  2 6 7 11
+
+    Stripes
+    stripe  threads  weave   repeat  step  rank  first tie
+         1  1-22     sateen      13     5     1  pick 1
+         2  23-38    sateen      13    10     2  pick 2
+
+    Cloth, 38 threads by 13 picks (# thread up, . thread down, | stripe border)
+    |# . . . . . . . . . . . . # . . . . . . . .|. . . . . . . . . # . . . . . .|
+    |. . . . . . . . # . . . . . . . . . . . . #|# . . . . . . . . . . . . # . .|
+    |. . . # . . . . . . . . . . . . # . . . . .|. . . . # . . . . . . . . . . .|
+    |. . . . . . . . . . . # . . . . . . . . . .|. . . . . . . . # . . . . . . .|
+    |. . . . . . # . . . . . . . . . . . . # . .|. . . . . . . . . . . . # . . .|
+    |. # . . . . . . . . . . . . # . . . . . . .|. . . # . . . . . . . . . . . .|
+    |. . . . . . . . . # . . . . . . . . . . . .|. . . . . . . # . . . . . . . .|
+    |. . . . # . . . . . . . . . . . . # . . . .|. . . . . . . . . . . # . . . .|
+    |. . . . . . . . . . . . # . . . . . . . . .|. . # . . . . . . . . . . . . #|
+    |. . . . . . . # . . . . . . . . . . . . # .|. . . . . . # . . . . . . . . .|
+    |. . # . . . . . . . . . . . . # . . . . . .|. . . . . . . . . . # . . . . .|
+    |. . . . . . . . . . # . . . . . . . . . . .|. # . . . . . . . . . . . . # .|
+    |. . . . . # . . . . . . . . . . . . # . . .|. . . . . # . . . . . . . . . .|
+
+    Shafts
+    shaft  threads
+        1  1 14 32
+        2  2 15 26
+        3  3 16 33
+        4  4 17 27
+        5  5 18 34
+        6  6 19 28
+        7  7 20 35
+        8  8 21 29
+        9  9 22 23
+       10  10 30
+       11  11 24 37
+       12  12 31
+       13  13 25 38
+       14  36
+
+    Uses 14 of 14 shafts. The longest loose span is 19, and the limit is 19.
+
+    """
+  notice = "satin: realigned to fit the heddles: the usual design needs 16 shafts\n"
+  command = "--shafts 14 --max-span 19 --heddles 3 sateen:13:22 sateen:13:16"
+  with_tool(() => {
+    expect run_command(command) == CommandResult { stdout: expected, stderr: notice }
+  })
+}
+
+test "a draft says so if the heddles only slid a stripe" with scenarios {
+  expected = """
+    Steps, best scatter first
+    repeat  rank  nearest ties  steps
+         5     1          2.24  2 3
+
+    Stripes
+    stripe  threads  weave  repeat  step  rank  first tie
+         1  1-6      satin       5     2     1  pick 1
+         2  7-12     satin       5     2     1  pick 3
+
+    Cloth, 12 threads by 5 picks (# thread up, . thread down, | stripe border)
+    |. # # # # .|# # # # . #|
+    |# # # . # #|# # . # # #|
+    |# . # # # #|. # # # # .|
+    |# # # # . #|# # # . # #|
+    |# # . # # #|# . # # # #|
+
+    Shafts
+    shaft  threads
+        1  1 6 11
+        2  2 7 12
+        3  3 8
+        4  4 9
+        5  5 10
+
+    Uses 5 of 5 shafts. The longest loose span is 6, and the limit is 6.
+
+    """
+  notice = "satin: realigned to fit the heddles: the usual design needs 6 shafts\n"
+  command = "--shafts 5 --max-span 6 --heddles 3 satin:5:6 satin:5:6"
+  with_tool(() => {
+    expect run_command(command) == CommandResult { stdout: expected, stderr: notice }
+  })
+}
+
 fn rejection(reason: Str) -> CommandResult {
   CommandResult { exit_code: 1, stderr: "satin: rejected: {reason}\n" }
 }
