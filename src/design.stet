@@ -20,6 +20,9 @@ import ./weave { Face, Repeat }
 // Only a floor loom has treadles.
 pub data Limits { shafts: Int, max_span: Int, treadles: Int? = none, heddles: Heddles = unlimited }
 
+// Why a design isn't the usual one, which is the one that a loom with shafts to spare would get.
+pub data Realignment { usual_shafts: Int }
+
 pub type Design {
   pub readonly limits: Limits,
   pub readonly stripes: List<PlacedStripe>,
@@ -27,6 +30,7 @@ pub type Design {
   pub readonly threading: Threading,
   pub readonly treadling: Treadling?,
   pub readonly longest_span: Int,
+  pub readonly realignment: Realignment?,
 }
   claim is_woven_from(@cloth, @stripes)
   claim is_common_repeat(@cloth.pick_count, @stripes.map(placed => placed.stripe))
@@ -179,6 +183,11 @@ pub fn Design.solve(stripes: [Stripe], limits: Limits) -> Design {
     result.limits == limits and is_arrangement_of(result.stripes, stripes)
   }
 
+  // A design says that it's realigned exactly when it isn't the usual one.
+  claim if succeeds {
+    (result.realignment is none) == (align.arrange(stripes, limits.max_span) == result.stripes)
+  }
+
   // A design is rejected only if no way of weaving it would fit, and the reason given is true.
   claim every draft: Draft {
     if fails Rejection and draft.weaves(stripes) { not draft.keeps(limits) }
@@ -221,7 +230,7 @@ pub fn Design.solve(stripes: [Stripe], limits: Limits) -> Design {
   if longest_span > limits.max_span { panic("the search let a long span through") }
   if threading.lifts.size > limits.shafts { panic("the shafts were miscounted") }
 
-  Design { limits, stripes: placed, cloth, threading, treadling, longest_span }
+  Design { limits, stripes: placed, cloth, threading, treadling, longest_span, realignment: none }
 }
 
 // One pick's line of the lift plan. Raising these shafts weaves that row of the cloth.

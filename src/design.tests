@@ -249,6 +249,8 @@ fn check_heddles_against_model(bands: [Band], heddles: Heddles) {
       expect found.threading.lifts.size == count and count <= shafts and score.span <= max_span
       expect within_span.all(((needed, other)) => needed > shafts or other.cost >= score.cost)
       expect (at == usual) == (scores[usual].0 <= shafts)
+      expect found.realignment
+        == if at == usual { none } else { Realignment { usual_shafts: scores[usual].0 } }
     }
   }
 }
