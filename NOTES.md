@@ -1,7 +1,7 @@
 # Notes
 
 ## Open questions
-- Should `--heddles` ever change the steps or the alignment? Its ticket says that they stay the same, but rule 6 forbids rejecting a design that another choice would fit. With 150 heddles, `plain:151 satin:5:10 plain:149 satin:5:10` needs 8 shafts as it's usually aligned, and 7 if stripe 3 is slid by a pick. For now rule 6 wins, so a loom with 7 shafts gets the slid design, and one with 8 gets the usual one.
+None.
 
 ## Rules that must always hold
 1. Within a satin repeat, every row and every column has exactly one binding point.
@@ -15,6 +15,7 @@
 9. A rejection or a command-line mistake leaves my file as it was, or absent.
 10. No shaft carries more threads than it has heddles.
 11. Threads that always rise together are parted only when their shaft is full. Without `--heddles`, no shaft is ever full.
+12. I'm told whenever the heddles change my cloth.
 
 ## Other rules
 - A stripe narrower than its repeat, such as `sateen:8:4`, is refused. Any greater width will do, whole repeats or not.

@@ -209,6 +209,10 @@ pub fn Design.solve(stripes: [Stripe], limits: Limits) -> Design {
   chosen_feet = feet_within(stripes, limits)
   usual = align.arrange(stripes, limits.max_span) else fail rejection_at_border(stripes, limits)
   placed = within_shafts(usual, stripes, limits)
+  var realignment: Realignment? = none
+  if placed != usual {
+    realignment = Realignment { usual_shafts: Tally.of(stripes, limits.heddles).shafts_for(usual) }
+  }
 
   prove placed.map(chosen => chosen.stripe) == stripes
   cloth = Cloth.of(placed)
@@ -230,7 +234,7 @@ pub fn Design.solve(stripes: [Stripe], limits: Limits) -> Design {
   if longest_span > limits.max_span { panic("the search let a long span through") }
   if threading.lifts.size > limits.shafts { panic("the shafts were miscounted") }
 
-  Design { limits, stripes: placed, cloth, threading, treadling, longest_span, realignment: none }
+  Design { limits, stripes: placed, cloth, threading, treadling, longest_span, realignment }
 }
 
 // One pick's line of the lift plan. Raising these shafts weaves that row of the cloth.

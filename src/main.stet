@@ -93,6 +93,11 @@ fn main() -> u8 {
     }
   }
 
+  // This comes first, so that a closed pipe can't lose it.
+  if design.realignment is some(realignment) {
+    io.print_error("satin: {report.notice(realignment)}")
+  }
+
   Console.print(report.draft(design, with_lift_plan: options.lift_plan))
   0
 }

@@ -1,6 +1,6 @@
 // Words the results for the designer, who counts stripes, threads, picks and shafts from 1.
 import unicode
-import ./design { Design, Limits, Rejection }
+import ./design { Design, Limits, Realignment, Rejection }
 import ./steps
 import ./stripe { PlacedStripe }
 import ./threading { Threading }
@@ -131,6 +131,10 @@ fn loom_treadles(limits: Limits) -> Int {
 fn spaced(numbers: [Size]) -> Text { numbers.map(number => "{number}").join(" ") }
 
 fn counted_from_one(positions: [Size]) -> Text { positions.map(at => "{at + 1}").join(" ") }
+
+pub fn notice(realignment: Realignment) -> Text {
+  "realigned to fit the heddles: the usual design needs {realignment.usual_shafts} shafts"
+}
 
 pub fn reason(rejection: Rejection, limits: Limits) -> Text {
   match rejection {

@@ -123,7 +123,7 @@ def check_heddles(stripes, heddles):
         usual = sections_of(run(stripes, loom))
         result = run(stripes, loom, f"--heddles={heddles}", "--wif=cloth.wif")
         draft = sections_of(result)
-        assert list(draft) == list(usual)
+        assert list(draft) == list(usual) and result.stderr == ""
         check_threading(draft, heddles)
         used = len(table(draft["Shafts"]))
         assert f"Uses {used} of " in result.stdout
@@ -148,6 +148,8 @@ def check_heddles(stripes, heddles):
     else:
         check_threading(sections_of(result), heddles)
         assert len(table(sections_of(result)["Shafts"])) < used
+        notice = f"realigned to fit the heddles: the usual design needs {used} shafts"
+        assert result.stderr == f"satin: {notice}\n"
 
 
 def random_stripe(rng):
