@@ -2,9 +2,11 @@
 """Checks that a nearly full loom gets a true answer, in little time and memory."""
 import collections
 import os
+import random
 import re
-import resource
+import signal
 import subprocess
+import time
 
 # What --heddles may add to a command. Processor time is measured, as the machine may be busy.
 MAX_SECONDS = 10
@@ -13,12 +15,22 @@ MAX_BYTES = 10**9
 Run = collections.namedtuple("Run", "code out err seconds bytes")
 
 
+def wait_for(child):
+    """Its status and usage. A runaway is killed, before it can take the machine's memory."""
+    deadline = time.monotonic() + 6 * MAX_SECONDS
+    while not (ended := os.wait4(child.pid, os.WNOHANG))[0]:
+        with open(f"/proc/{child.pid}/statm") as pages:
+            used = int(pages.read().split()[1]) * os.sysconf("SC_PAGE_SIZE")
+        if used > 3 * MAX_BYTES or time.monotonic() > deadline:
+            os.kill(child.pid, signal.SIGKILL)
+        time.sleep(0.01)
+    return ended[1:]
+
+
 def run(*arguments):
     with open("out", "w+") as out, open("err", "w+") as err:
-        child = subprocess.Popen(
-            [os.environ["PROGRAM"], *arguments], stdout=out, stderr=err,
-            preexec_fn=lambda: resource.setrlimit(resource.RLIMIT_CPU, [MAX_SECONDS + 5] * 2))
-        _, status, usage = os.wait4(child.pid, 0)
+        command = [os.environ["PROGRAM"], *arguments]
+        status, usage = wait_for(subprocess.Popen(command, stdout=out, stderr=err))
         out.seek(0)
         err.seek(0)
         return Run(os.waitstatus_to_exitcode(status), out.read(), err.read(),
@@ -77,3 +89,27 @@ assert "need 24 shafts," in answer(16, 8, 150, ["satin:8:151", "sateen:8:151"] *
 assert "need 9 shafts," in answer(8, 6, 250, ["twill:4:10", "plain:5"] * 104)
 four_satins = ["satin:19:148", "satin:19:26", "satin:19:110", "satin:19:108"]
 assert re.search("need 26 shafts|undecided", answer(25, 38, 20, four_satins))
+
+
+def fullest_loom(stripes):
+    """The shafts and heddles that stripes of one repeat would fill, if they were spread evenly."""
+    repeat = int(stripes[0].split(":")[1])
+    by_face = collections.Counter()
+    for stripe in stripes:
+        by_face[stripe.startswith("sateen")] += int(stripe.split(":")[2])
+    return repeat * len(by_face), -(-max(by_face.values()) // repeat)
+
+
+# Any design keeps to the limits, whether it has many stripes, many steps or long repeats.
+rng = random.Random(1)
+for weaves, repeat, count in [
+    (["satin", "sateen"], 8, 12_000),
+    (["satin", "sateen", "twill"], 13, 300),
+    (["satin", "sateen"], 47, 10),
+    (["satin"], 211, 4),
+    (["twill"], 600, 12),
+]:
+    ring = [f"{rng.choice(weaves)}:{repeat}:{rng.randrange(repeat + 1, 2 * repeat)}"
+            for _ in range(count)]
+    shaft_count, heddle_count = fullest_loom(ring)
+    answer(shaft_count, 2 * repeat, heddle_count, ring)
