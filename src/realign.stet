@@ -10,7 +10,11 @@ part of align
 data Position { first: Size, at: Size, number: Size, tally: Tally }
 
 // The end of a ring, from its position onward.
-data Tail { position: Position, cost: Cost, stripes: List<PlacedStripe> }
+data Tail { position: Position, cost: Cost, stripes: Chain }
+
+// Stripes from left to right. A longer tail shares a shorter one's, as copies would fill the
+// memory.
+type Chain = end | link(first: PlacedStripe, rest: Frozen<Chain>)
 
 // A placement to try before a tail. Most are never tried, so they share their tail.
 data Lead { tail: Frozen<Tail>, number: Size, cost: Cost, priority: (Cost, Size, Int, Int) }
@@ -102,7 +106,7 @@ fn Search.best_ring(self, tally: Tally) -> List<PlacedStripe>? {
     }
 
     position = Position { first, at: @path.size - 1, number: @path[0].number(first, 0), tally }
-    @add_leads(edit leads, Frozen.of(Tail { position, cost: Cost {}, stripes: [] }))
+    @add_leads(edit leads, Frozen.of(Tail { position, cost: Cost {}, stripes: :end }))
   }
 
   loop {
@@ -123,15 +127,29 @@ fn Search.best_ring(self, tally: Tally) -> List<PlacedStripe>? {
     if seen.has(position) { continue }
     seen.add(position)
 
-    stripes = [@path[position.at].placed(lead.number)] + lead.tail.stripes
-    proof tail_grows(self, lead.tail.value, position, stripes, tally)
+    stripes = Chain.link(@path[position.at].placed(lead.number), Frozen.of(lead.tail.stripes))
+    proof tail_grows(self, lead.tail.value, position, stripes.items(), tally)
     if position.at == 0 {
-      proof whole_tail_fits(self, lead.tail.value, position, stripes, tally)
-      return stripes
+      proof whole_tail_fits(self, lead.tail.value, position, stripes.items(), tally)
+      return stripes.list()
     }
 
     @add_leads(edit leads, Frozen.of(Tail { position, cost: lead.cost, stripes }))
   }
+}
+
+fn Chain.list(self) -> List<PlacedStripe> {
+  claim result == @items()
+
+  var stripes = List<PlacedStripe>(), chain = self
+  while chain is :link(first, rest) {
+    invariant stripes + chain.items() == @items()
+
+    stripes.push(first)
+    chain = rest.value
+  }
+
+  stripes
 }
 
 fn is_more_promising(lead: Lead, other: Lead) -> Bool { lead.priority < other.priority }

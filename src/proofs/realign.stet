@@ -2,6 +2,13 @@
 // the end of a ring within the span limit, and each ring that fits always has a lead in the heap.
 part of align
 
+spec fn Chain.items(self) -> List<PlacedStripe> {
+  match self {
+    :end => []
+    :link(first, rest) => [first] + rest.value.items()
+  }
+}
+
 spec fn Search.choices(self) -> [Choices] { @path[..@path.size - 1] }
 
 spec fn Search.fits(self, ring: [PlacedStripe], tally: Tally) -> Bool {
@@ -117,9 +124,9 @@ proof fn tail_grows(
   stripes: [PlacedStripe],
   tally: Tally,
 ) {
-  require search.is_tail(tail.position, tail.stripes, tally)
+  require search.is_tail(tail.position, tail.stripes.items(), tally)
   require search.can_step(tail.position, to.number), search.is_step(tail.position, to)
-  require stripes == [search.path[to.at].placement(to.number)] + tail.stripes
+  require stripes == [search.path[to.at].placement(to.number)] + tail.stripes.items()
   claim search.is_tail(to, stripes, tally)
 }
 
@@ -130,7 +137,8 @@ proof fn whole_tail_fits(
   ring: List<PlacedStripe>,
   tally: Tally,
 ) {
-  require search.is_tail(tail.position, tail.stripes, tally), ends_with(ring, 1, tail.stripes)
+  require search.is_tail(tail.position, tail.stripes.items(), tally),
+    ends_with(ring, 1, tail.stripes.items())
   require search.can_end(tail.position, to.number), search.is_step(tail.position, to)
   require search.is_tail(to, ring, tally), to.at == 0, awaits_any(tally, search.choices())
   claim search.fits(ring, tally)
@@ -165,7 +173,7 @@ proof fn ring_can_step(search: Search, ring: List<PlacedStripe>, from: Position,
 }
 
 spec fn Search.is_lead(self, lead: Lead, tally: Tally) -> Bool {
-  @is_tail(lead.tail.position, lead.tail.stripes, tally)
+  @is_tail(lead.tail.position, lead.tail.stripes.items(), tally)
     and @can_step(lead.tail.position, lead.number)
     and @can_end(lead.tail.position, lead.number)
 }
