@@ -6,6 +6,7 @@
 part realign, proofs/align, proofs/realign
 
 import ./borders { are_within, border_span, span_after }
+import ./budget { Budget, check_memory }
 import ./multiples
 import ./stripe { PlacedStripe, Stripe, is_arrangement_of }
 import ./tally { Tally, is_slid, sliding_keeps_total }
@@ -169,7 +170,8 @@ fn ring_from(
     }
   }
 
-  routes = routes_from(start, path, joins, max_span)
+  var work = 0
+  routes = routes_from(start, path, joins, max_span, edit work)
   prove every other: List<PlacedStripe> {
     if is_ring_of(other, path[..joins.size], max_span) and other[0] == path[0].placement(start) {
       routes[joins.size][start] is not none
@@ -196,11 +198,13 @@ fn ring_from(
 }
 
 // The cheapest route from this placement of the first stripe to each placement of each stripe.
+// Its work can't be foreseen, so it adds that up as it goes, in a Budget's units.
 fn routes_from(
   start: Size,
   path: [Choices],
   joins: [List<List<Join>>],
   max_span: ProofOnly<Int>,
+  edit work: Int,
 ) -> List<List<Route?>> {
   proved require is_joined_path(path, joins, max_span)
   claim result.size == path.size and are_routes_from(start, path, result, max_span)
@@ -210,7 +214,7 @@ fn routes_from(
   for at, border in joins {
     invariant routes.size == at + 1 and are_routes_from(start, path, routes, max_span)
 
-    routes.push(cross_border(routes[at], path[at], border, path[at + 1]))
+    routes.push(cross_border(routes[at], path[at], border, path[at + 1], edit work))
   }
 
   routes
@@ -222,6 +226,7 @@ fn cross_border(
   left: Choices,
   border: [List<Join>],
   right: Choices,
+  edit work: Int,
 ) -> List<Route?> {
   require routes.size == left.candidates.size * left.stripe.repeat,
     border.size == left.candidates.size
@@ -229,6 +234,7 @@ fn cross_border(
   claim follows_all_joins(routes, left, border, right, result, routes.size)
 
   var extended = right.no_routes()
+  ties_per_join = right.stripe.repeat / right.stripe.repeat.gcd(left.stripe.repeat)
   for candidate, joins in border {
     // Once every placement has a route, most of the later candidates can't improve on any of them.
     to_beat = highest_cost(extended)
@@ -251,6 +257,7 @@ fn cross_border(
       so_far = Cost { ..route.cost, ranks: route.cost.ranks + rank }
       if to_beat is some(highest) and so_far >= highest { continue }
       follow_joins(edit extended, previous, so_far, tie, joins, right)
+      work += 3 * joins.size * ties_per_join
     }
   }
 

@@ -1,4 +1,5 @@
 import ./samples { placed, stripes }
+import ./budget { OverBudget }
 
 test "a lone satin takes its best step" {
   expect arrange(stripes("satin:13:26"), 12) == [placed("satin:13:26", 5)]
@@ -22,4 +23,11 @@ test "the last stripe has to meet the first" {
 test "a span of exactly the limit may cross a border" {
   expect arrange(stripes("satin:5:5 satin:8:8"), 10) is none
   expect arrange(stripes("satin:5:5 satin:8:8"), 11) is not none
+}
+
+test "a search that runs out of budget fails, and doesn't say that nothing fits" {
+  ring = stripes("satin:5:6 satin:5:6")
+  var small = Budget(each(0, 3000, 6000)), ample = Budget(1_000_000)
+  expect arrange_within(ring, 6, Tally.of(ring, 3), 5, edit small) fails OverBudget {}
+  expect arrange_within(ring, 6, Tally.of(ring, 3), 5, edit ample) is not none
 }

@@ -8,6 +8,7 @@ import ./cloth {
   threads_before,
 }
 import ./feet { Foot, are_feet_for, is_treadle_count, keep_repeats_together, treadle_count }
+import ./fitting { Fitting }
 import ./multiples
 import ./spans
 import ./steps
@@ -49,12 +50,16 @@ pub type Design {
 pub type Rejection =
   | no_satin_step(at: Size, repeat: Int)
   | too_few_shafts(needed: Int)
-  | too_few_shafts_at_best(least: Int)       // No arrangement needs fewer, and some may need more.
+  | too_few_shafts_at_best(least: Int)  // No arrangement needs fewer, and some may need more.
   | too_few_shafts_within_span(needed: Int)  // The fewest of any that keeps the span limit.
+  | too_few_shafts_within_span_at_best(least: Int)  // None that keeps the span limit needs fewer.
   | too_few_treadles(needed: Int)
   | span_in_stripe(at: Size, span: Int)
   | span_across_border(left: Size, right: Size, span: Int)  // No arrangement does better there.
   | span_across_some_border(span: Int)  // Each border can do better, but not all at once.
+
+// No arrangement was found that fits the loom's shafts, but there may be one.
+pub data Undecided { usual_shafts: Int }
 
 // A way to set up the loom, whether or not the search would ever consider it. Only claims use it.
 pub data Draft {
@@ -95,6 +100,8 @@ pub spec fn Rejection.is_true_of(self, stripes: [Stripe], limits: Limits) -> Boo
     }
     :too_few_shafts_within_span(needed) =>
       needed > limits.shafts and is_fewest_shafts(stripes, limits, needed)
+    :too_few_shafts_within_span_at_best(least) =>
+      least > limits.shafts and need_within_span(stripes, limits, least)
     :too_few_treadles(needed) => limits.treadles is some(treadles)
       and needed > treadles
       and is_fewest_treadles(stripes, needed)
@@ -135,14 +142,17 @@ spec fn is_fewest_shafts(stripes: [Stripe], limits: Limits, shafts: Int) -> Bool
   (any placed: List<PlacedStripe> {
     align.fits(placed, stripes, limits.max_span)
       and needs_at_most(placed, stripes, limits.heddles, shafts)
-  })
-    and every draft: Draft {
-      if draft.weaves(stripes)
-          and draft.threading.fills(limits.heddles)
-          and borders.are_within(draft.stripes, limits.max_span) {
-        draft.threading.lifts.size >= shafts
-      }
+  }) and need_within_span(stripes, limits, shafts)
+}
+
+spec fn need_within_span(stripes: [Stripe], limits: Limits, shafts: Int) -> Bool {
+  every draft: Draft {
+    if draft.weaves(stripes)
+        and draft.threading.fills(limits.heddles)
+        and borders.are_within(draft.stripes, limits.max_span) {
+      draft.threading.lifts.size >= shafts
     }
+  }
 }
 
 // Whether some choice of feet does with this many treadles, and no treadling has fewer.
@@ -195,7 +205,7 @@ pub fn Design.solve(stripes: [Stripe], limits: Limits) -> Design {
 
   claim if fails Rejection(why) { why.is_true_of(stripes, limits) }
 
-  // The only other refusal is of a grid that no memory could hold.
+  // A grid is refused as too large only if no memory could hold it.
   claim every draft: Draft {
     if fails TooLarge and draft.weaves(stripes) {
       draft.cloth.threads.size * draft.cloth.pick_count > 1 << 48
@@ -208,11 +218,7 @@ pub fn Design.solve(stripes: [Stripe], limits: Limits) -> Design {
   if rejection_of_weaves(stripes, limits) is some(rejection) { fail rejection }
   chosen_feet = feet_within(stripes, limits)
   usual = align.arrange(stripes, limits.max_span) else fail rejection_at_border(stripes, limits)
-  placed = within_shafts(usual, stripes, limits)
-  var realignment: Realignment? = none
-  if placed != usual {
-    realignment = Realignment { usual_shafts: Tally.of(stripes, limits.heddles).shafts_for(usual) }
-  }
+  (placed, realignment) = within_shafts(usual, stripes, limits)
 
   prove placed.map(chosen => chosen.stripe) == stripes
   cloth = Cloth.of(placed)
@@ -267,59 +273,48 @@ fn rejection_of_weaves(stripes: [Stripe], limits: Limits) -> Rejection? {
   if tally.is_settled() { :too_few_shafts(least) } else { :too_few_shafts_at_best(least) }
 }
 
-// Keeps the usual arrangement unless it fills too many shafts, and fails only if they all do.
+// Keeps the usual arrangement unless it fills too many shafts.
 fn within_shafts(
   usual: List<PlacedStripe>,
   stripes: [Stripe],
   limits: Limits,
-) -> List<PlacedStripe> {
+) -> (List<PlacedStripe>, Realignment?) {
   require stripes.size > 0
   proved require align.fits(usual, stripes, limits.max_span)
   claim if fails Rejection(why) { why.is_true_of(stripes, limits) }
   claim if succeeds {
-    align.fits(result, stripes, limits.max_span)
-      and needs_at_most(result, stripes, limits.heddles, limits.shafts)
+    align.fits(result.0, stripes, limits.max_span)
+      and needs_at_most(result.0, stripes, limits.heddles, limits.shafts)
+      and (result.1 is none) == (result.0 == usual)
   }
 
   claim every draft: Draft {
     if draft.stripes == usual and draft.weaves(stripes) and draft.keeps(limits) {
-      succeeds and result == usual
+      succeeds and result.0 == usual
     }
   }
 
   tally = Tally.of(stripes, limits.heddles)
   proof tally_counts_every_draft(tally, stripes)
-  if tally.shafts_for(usual) <= limits.shafts { return usual }
-  align.arrange_within(stripes, limits.max_span, tally, limits.shafts)
-    else fail Rejection.too_few_shafts_within_span(fewest_shafts(usual, stripes, tally, limits))
+  usual_shafts = tally.shafts_for(usual)
+  if usual_shafts <= limits.shafts { return (usual, none) }
+
+  found = Fitting.of(usual, stripes, limits.max_span, tally, limits.shafts)
+  if found.shafts <= limits.shafts { return (found.ring, Realignment { usual_shafts }) }
+  if found.least <= limits.shafts { fail Undecided { usual_shafts } }
+  fail rejection_within_span(found, limits)
 }
 
-fn fewest_shafts(
-  usual: List<PlacedStripe>,
-  stripes: [Stripe],
-  tally: Tally,
-  limits: Limits,
-) -> Int {
-  proved require align.fits(usual, stripes, limits.max_span)
-  proved require tally.is_for(stripes), tally.heddles == limits.heddles
-  proved require align.need_more_shafts(stripes, limits.max_span, tally, limits.shafts)
-  claim result > limits.shafts and is_fewest_shafts(stripes, limits, result)
+fn rejection_within_span(found: Fitting, limits: Limits) -> Rejection {
+  proved require found.max_span == limits.max_span, found.tally.heddles == limits.heddles
+  proved require found.least > limits.shafts
+  claim result.is_true_of(found.stripes, limits)
 
-  proof tally_counts_every_draft(tally, stripes)
-  var best = usual, too_few = limits.shafts
-  loop {
-    invariant align.fits(best, stripes, limits.max_span)
-    invariant too_few >= limits.shafts
-      and align.need_more_shafts(stripes, limits.max_span, tally, too_few)
-
-    needed = tally.shafts_for(best)
-    if needed == too_few + 1 { return needed }
-
-    halfway = (too_few + needed) / 2
-    match align.arrange_within(stripes, limits.max_span, tally, halfway) {
-      some(better) => best = better
-      none => too_few = halfway
-    }
+  proof tally_counts_every_draft(found.tally, found.stripes)
+  if found.least == found.shafts {
+    :too_few_shafts_within_span(found.least)
+  } else {
+    :too_few_shafts_within_span_at_best(found.least)
   }
 }
 

@@ -3,7 +3,7 @@ import cli
 import io
 import system
 import ./cloth { TooLarge }
-import ./design { Design, Limits, Rejection }
+import ./design { Design, Limits, Rejection, Undecided }
 import ./report
 import ./stripe { Stripe }
 import ./threading
@@ -40,6 +40,7 @@ type DraftFile = cli.File
 
 const rejected: u8 = 1
 const bad_usage: u8 = 2
+const undecided: u8 = 3
 const output_lost: u8 = 101
 
 fn parse_stripes(operands: [Text]) -> List<Stripe> {
@@ -62,9 +63,12 @@ fn report_error(exit_code: u8, message: Str) -> u8 {
 }
 
 fn main() -> u8 {
-  // A rejection or a mistake on the command line touches no file.
+  // A rejection, a mistake on the command line or an undecided design touches no file.
   claim before io.save_or_print(_, _) { Design.solve returned _ }
-  claim if result == rejected or result == bad_usage { io.save_or_print never called }
+  claim if result == rejected or result == bad_usage or result == undecided {
+    io.save_or_print never called
+  }
+
   claim never uses files except [io.save_or_print]
 
   options = cli.read<Options>("satin") catch e { return cli.report(e) }
@@ -82,6 +86,7 @@ fn main() -> u8 {
   design = Design.solve(stripes, limits) catch e {
     return match e {
       Rejection(why) => report_error(rejected, "rejected: {report.reason(why, limits)}")
+      Undecided(why) => report_error(undecided, "undecided: {report.doubt(why, limits)}")
       TooLarge(_) => report_error(bad_usage, "the cloth's grid is too large to hold in memory")
     }
   }

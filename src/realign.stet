@@ -17,13 +17,14 @@ data Tail { position: Position, cost: Cost, stripes: Chain }
 type Chain = end | link(first: PlacedStripe, rest: Frozen<Chain>)
 
 // A placement to try before a tail. Most are never tried, so they share their tail.
-data Lead { tail: Frozen<Tail>, number: Size, cost: Cost, priority: (Cost, Size, Int, Int) }
+data Lead { tail: Frozen<Tail>, number: Size, priority: (Cost, Size, Int, Int) }
 
 type Search {
   path: List<Choices>,
   routes: List<List<List<Route?>>>,  // From each of the first stripe's candidates.
   max_span: Int,
   shafts: Int,
+  bytes: Int,  // About how much memory it took to find the routes.
 }
   claim @path.size > 1 and @path[@path.size - 1] == @path[0]
   claim @routes.size == @path[0].candidates.size and every first, routes in @routes {
@@ -37,21 +38,24 @@ pub spec fn need_more_shafts(stripes: [Stripe], max_span: Int, tally: Tally, sha
   }
 }
 
-// The best arrangement that keeps the span limit on this many shafts, if there is one.
+// The best arrangement that keeps the span limit on this many shafts, if there is one. It fails if
+// the budget is too small to tell.
 pub fn arrange_within(
   stripes: [Stripe],
   max_span: Int,
   tally: Tally,
   shafts: Int,
+  edit budget: Budget,
 ) -> List<PlacedStripe>? {
   require stripes.size > 0
   proved require tally.is_for(stripes)
-  claim if result is some(placed) {
+  claim if succeeds and result is some(placed) {
     fits(placed, stripes, max_span) and tally.total(placed, placed.size) <= shafts
   }
 
-  claim if result is none { need_more_shafts(stripes, max_span, tally, shafts) }
+  claim if succeeds and result is none { need_more_shafts(stripes, max_span, tally, shafts) }
 
+  for stripe in stripes { budget.spend(1000 + stripe.repeat.pow(2)) }
   choices = stripes.map(stripe => Choices.of(stripe))
   top_ranked = choices.map(all => all.top_ranked())
   prove every placed: List<PlacedStripe> {
@@ -62,11 +66,12 @@ pub fn arrange_within(
 
   // As in `arrange`, nothing can beat the top-ranked steps if they fit.
   if top_ranked != choices
-      and Search.of(top_ranked, max_span, shafts).best_ring(tally) is some(ring) {
+      and Search.of(top_ranked, max_span, shafts, edit budget).best_ring(tally, edit budget)
+        is some(ring) {
     return ring
   }
 
-  full = Search.of(choices, max_span, shafts)
+  full = Search.of(choices, max_span, shafts, edit budget)
   prove every placed: List<PlacedStripe> {
     if fits(placed, stripes, max_span) and tally.total(placed, placed.size) <= shafts {
       any slid: List<PlacedStripe> { full.starts_before(slid, full.routes.size, tally) }
@@ -75,29 +80,50 @@ pub fn arrange_within(
     first_pick_is_enough(full, stripes, tally, placed)
   }
 
-  full.best_ring(tally)
+  full.best_ring(tally, edit budget)
 }
 
-fn Search.of(choices: [Choices], max_span: Int, shafts: Int) -> Search {
-  claim result.choices() == choices and result.max_span == max_span and result.shafts == shafts
+fn Search.of(choices: [Choices], max_span: Int, shafts: Int, edit budget: Budget) -> Search {
+  claim if succeeds {
+    result.choices() == choices and result.max_span == max_span and result.shafts == shafts
+  }
 
   path = choices + [choices[0]]
+  var bytes = 0
+  for at, left in choices {
+    right = path[at + 1]
+    pay_for_joins(left, right, edit budget)
+    joins_and_routes =
+      (right.candidates.size + path[0].candidates.size) * left.candidates.size * left.stripe.repeat
+    bytes += 500 + 40 * joins_and_routes
+    check_memory(bytes)
+  }
+
   joins = List.filled_by(choices.size, at => allowed_joins(path[at], path[at + 1], max_span))
   limit: ProofOnly<Int> = proof_only(max_span)
-  routes = List.filled_by(
-    path[0].candidates.size,
-    first => routes_from(path[0].number(first, 0), path, joins, limit),
-  )
-  Search { path, routes, max_span, shafts }
+  routes = List.filled_by(path[0].candidates.size, first => {
+    var work = 0
+    found = routes_from(path[0].number(first, 0), path, joins, limit, edit work)
+    budget.spend(work)
+    found
+  })
+
+  Search { path, routes, max_span, shafts, bytes }
 }
 
-fn Search.best_ring(self, tally: Tally) -> List<PlacedStripe>? {
+fn pay_for_joins(left: Choices, right: Choices, edit budget: Budget) {
+  pairs = left.candidates.size * right.candidates.size
+  budget.spend(borders.work_of_sliding(left.stripe, right.stripe), times: pairs)
+}
+
+fn Search.best_ring(self, tally: Tally, edit budget: Budget) -> List<PlacedStripe>? {
   proved require awaits_any(tally, @choices())
-  claim if result is some(ring) { @fits(ring, tally) }
-  claim if result is none {
+  claim if succeeds and result is some(ring) { @fits(ring, tally) }
+  claim if succeeds and result is none {
     every ring: List<PlacedStripe> { not @starts_before(ring, @routes.size, tally) }
   }
 
+  tally_bytes = tally.bytes()
   var leads = Heap<Lead>(), seen = Set<Position>()
   for first in 0..@routes.size {
     invariant every lead in leads.items() { @is_lead(lead, tally) }
@@ -106,7 +132,7 @@ fn Search.best_ring(self, tally: Tally) -> List<PlacedStripe>? {
     }
 
     position = Position { first, at: @path.size - 1, number: @path[0].number(first, 0), tally }
-    @add_leads(edit leads, Frozen.of(Tail { position, cost: Cost {}, stripes: :end }))
+    @add_leads(edit leads, Frozen.of(Tail { position, cost: Cost {}, stripes: :end }), edit budget)
   }
 
   loop {
@@ -122,6 +148,7 @@ fn Search.best_ring(self, tally: Tally) -> List<PlacedStripe>? {
       }
     }
 
+    budget.spend(300 + tally_bytes + min(leads.size / 1000, 800))  // A large heap is slower.
     lead = try leads.pop(is_more_promising)
     position = @step_back(lead.tail.position, lead.number)
     if seen.has(position) { continue }
@@ -134,7 +161,10 @@ fn Search.best_ring(self, tally: Tally) -> List<PlacedStripe>? {
       return stripes.list()
     }
 
-    @add_leads(edit leads, Frozen.of(Tail { position, cost: lead.cost, stripes }))
+    check_memory(@bytes + 56 * leads.size + (300 + 2 * tally_bytes) * seen.size)
+    route = @routes[position.first][position.at][position.number] else panic("a lead has a route")
+    cost = lead.priority.0.minus(route.cost)
+    @add_leads(edit leads, Frozen.of(Tail { position, cost, stripes }), edit budget)
   }
 }
 
@@ -166,17 +196,22 @@ fn Search.step_back(self, from: Position, number: Size) -> Position {
 }
 
 // Adds each placement of the stripe before the tail, unless it's sure to break a limit.
-fn Search.add_leads(self, edit leads: Heap<Lead>, tail: Frozen<Tail>) {
+fn Search.add_leads(self, edit leads: Heap<Lead>, tail: Frozen<Tail>, edit budget: Budget) {
   proved require @has(tail.position), tail.position.at > 0
   claim @only_adds_steps(old leads.items(), leads.items(), tail.value)
   claim every ring: List<PlacedStripe> {
-    if @finishes(ring, tail.position) { @has_lead(leads.items(), ring, tail.position.at) }
+    if succeeds and @finishes(ring, tail.position) {
+      @has_lead(leads.items(), ring, tail.position.at)
+    }
   } by {
     prove @leads_to(ring, tail.position, @number_before(ring, tail.position))
   }
 
   from = tail.position
   left = @path[from.at - 1]
+  sliding = borders.work_of_sliding(left.stripe, @path[from.at].stripe)
+  budget.spend(300 + sliding * left.candidates.size)
+  work_of_lead = 45 + from.tally.bytes() / 4
   for number, span in left.spans_into(@path[from.at].placed(from.number)) {
     invariant @only_adds_steps(old leads.items(), leads.items(), tail.value)
     invariant every ring: List<PlacedStripe> {
@@ -193,6 +228,7 @@ fn Search.add_leads(self, edit leads: Heap<Lead>, tail: Frozen<Tail>) {
 
     route = @routes[from.first][from.at - 1][number] else continue
     if span > @max_span { continue }
+    budget.spend(work_of_lead)
     tally = @step_back(from, number).tally
     least = tally.least()
     if least > @shafts { continue }
@@ -202,12 +238,17 @@ fn Search.add_leads(self, edit leads: Heap<Lead>, tail: Frozen<Tail>) {
 
     // Many rings cost the same. Following the longest and roomiest tail finishes one soonest.
     priority = (cost.plus(route.cost), from.at, least, -tally.room())
-    leads.push(Lead { tail, number, cost, priority }, is_more_promising)
+    budget.spend(90)
+    leads.push(Lead { tail, number, priority }, is_more_promising)
   }
 }
 
 fn Cost.plus(self, other: Cost) -> Cost {
   Cost { ranks: @ranks + other.ranks, spans: @spans + other.spans }
+}
+
+fn Cost.minus(self, other: Cost) -> Cost {
+  Cost { ranks: @ranks - other.ranks, spans: @spans - other.spans }
 }
 
 // The longest span across the border, from each placement into the next stripe.

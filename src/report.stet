@@ -1,6 +1,6 @@
 // Words the results for the designer, who counts stripes, threads, picks and shafts from 1.
 import unicode
-import ./design { Design, Limits, Realignment, Rejection }
+import ./design { Design, Limits, Realignment, Rejection, Undecided }
 import ./steps
 import ./stripe { PlacedStripe }
 import ./threading { Threading }
@@ -136,6 +136,11 @@ pub fn notice(realignment: Realignment) -> Text {
   "realigned to fit the heddles: the usual design needs {realignment.usual_shafts} shafts"
 }
 
+pub fn doubt(undecided: Undecided, limits: Limits) -> Text {
+  "no alignment was found for {limits.shafts} shafts, "
+    + "and the usual design needs {undecided.usual_shafts}"
+}
+
 pub fn reason(rejection: Rejection, limits: Limits) -> Text {
   match rejection {
     :no_satin_step(at, repeat) =>
@@ -146,6 +151,9 @@ pub fn reason(rejection: Rejection, limits: Limits) -> Text {
       "these stripes need {least} shafts or more, and the loom has {limits.shafts}"
     :too_few_shafts_within_span(needed) =>
       "within the span limit, these stripes need {needed} shafts, and the loom has {limits.shafts}"
+    :too_few_shafts_within_span_at_best(least) =>
+      "within the span limit, these stripes need {least} shafts or more, "
+        + "and the loom has {limits.shafts}"
     :too_few_treadles(needed) =>
       "these stripes need {needed} treadles, and the loom has {loom_treadles(limits)}"
     :span_in_stripe(at, span) =>

@@ -63,6 +63,9 @@ pub fn Tally.placing(self, placed: PlacedStripe) -> Tally {
 // Roughly how easily the rest of the leftovers could go on the shafts that are already started.
 pub fn Tally.room(self) -> Int { @families.sum(family => family.room.sum()) }
 
+// About how much memory it takes.
+pub fn Tally.bytes(self) -> Int { @families.sum(family => 80 + 8 * family.repeat) }
+
 // No way of placing the rest of the stripes needs fewer shafts than this.
 pub fn Tally.least(self) -> Int {
   claim every ring: List<PlacedStripe> {

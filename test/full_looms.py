@@ -66,7 +66,7 @@ def answer(shafts, max_span, heddles, stripes):
         return result.err
 
     roomy = run("--shafts=1000000", f"--heddles={heddles}", *design)
-    usual = f"the usual design needs {roomy.out.splitlines()[-1].split()[1]} shafts"
+    usual = f"the usual design needs {roomy.out.splitlines()[-1].split()[1]}"
     if result.code == 3:
         none_found = f"no alignment was found for {shafts} shafts"
         assert result.err == f"satin: undecided: {none_found}, and {usual}\n"
@@ -74,7 +74,7 @@ def answer(shafts, max_span, heddles, stripes):
 
     assert result.code == 0, result.err
     check_limits(result.out, shafts, max_span, heddles)
-    notice = f"satin: realigned to fit the heddles: {usual}"
+    notice = f"satin: realigned to fit the heddles: {usual} shafts"
     if result.out.splitlines()[:-1] == roomy.out.splitlines()[:-1]:
         assert result.err == ""
     else:

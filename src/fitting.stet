@@ -1,0 +1,77 @@
+// Finds an arrangement for a loom whose shafts the usual one would overfill, or else how many
+// shafts it would take. That can be too hard to settle, so it's given a fixed amount of work.
+import ./align
+import ./budget { Budget, OverBudget }
+import ./stripe { PlacedStripe, Stripe }
+import ./tally { Tally }
+
+// This is enough for any search that takes up to two seconds. Less would change some drafts.
+const search_work = 3_700_000_000
+
+// What's known so far, of the arrangements that keep the span limit.
+pub type Fitting {
+  pub readonly stripes: List<Stripe>,
+  pub readonly max_span: Int,
+  pub readonly tally: Tally,
+  pub readonly ring: List<PlacedStripe>,  // The nearest to fitting the loom that's been found.
+  pub readonly shafts: Int,               // How many that one needs.
+  pub readonly least: Int,                // No arrangement needs fewer.
+  pub readonly is_best: Bool = false,     // Whether it's known to be the best that fits the loom.
+}
+  claim @stripes.size > 0 and @tally.is_for(@stripes)
+  claim align.fits(@ring, @stripes, @max_span) and @shafts == @tally.total(@ring, @ring.size)
+  claim align.need_more_shafts(@stripes, @max_span, @tally, @least - 1)
+
+pub fn Fitting.of(
+  usual: List<PlacedStripe>,
+  stripes: [Stripe],
+  max_span: Int,
+  tally: Tally,
+  loom_shafts: Int,
+) -> Fitting {
+  require stripes.size > 0
+  proved require tally.is_for(stripes), align.fits(usual, stripes, max_span)
+  claim result.stripes == stripes and result.max_span == max_span and result.tally == tally
+
+  shafts = tally.shafts_for(usual)
+  var fitting = Fitting { stripes, max_span, tally, ring: usual, shafts, least: tally.least() }
+  fitting.search(loom_shafts, search_work)
+  fitting
+}
+
+// Looks for the best arrangement that fits the loom and, if there's none, for the fewest shafts.
+fn Fitting.search(edit self, loom_shafts: Int, work: Int) {
+  claim @has_inputs_of(old self)
+
+  var budget = Budget(work)
+  while not @is_settled(loom_shafts) {
+    target = if @least <= loom_shafts { loom_shafts } else { @shafts - 1 }
+    found = align.arrange_within(
+      @stripes,
+      @max_span,
+      @tally,
+      target,
+      edit budget,
+    ) catch OverBudget {} {
+      return
+    }
+
+    match found {
+      some(ring) => self = Fitting {
+        ..self,
+        shafts: @tally.shafts_for(ring),
+        ring,
+        is_best: target == loom_shafts,
+      }
+      none => @least = target + 1
+    }
+  }
+}
+
+fn Fitting.is_settled(self, loom_shafts: Int) -> Bool {
+  @is_best or (@least > loom_shafts and @least == @shafts)
+}
+
+spec fn Fitting.has_inputs_of(self, other: Fitting) -> Bool {
+  @stripes == other.stripes and @max_span == other.max_span and @tally == other.tally
+}
