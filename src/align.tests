@@ -31,3 +31,19 @@ test "a search that runs out of budget fails, and doesn't say that nothing fits"
   expect arrange_within(ring, 6, Tally.of(ring, 3), 5, edit small) fails OverBudget {}
   expect arrange_within(ring, 6, Tally.of(ring, 3), 5, edit ample) is not none
 }
+
+test "a graph links two placements exactly when their border keeps the limit" {
+  max_span = each(7, 9, 99)
+  var budget = Budget(1_000_000)
+  ring = stripes("satin:8:9 sateen:8:11 twill:4:6 satin:8:9 sateen:8:11 satin:8:9 plain:3")
+  layers = Graph.of(ring, max_span, edit budget).layers
+  expect layers.map(layer => layer.value.size) == [16, 16, 4, 16, 16, 16, 2]
+  for at, layer in layers {
+    for left in layer.value {
+      for to, right in layers[(at + 1) % layers.size].value {
+        span = borders.spans_by_slide(left.placed, right.placed)[0]
+        expect left.span_into(to) == if span <= max_span { span } else { none }
+      }
+    }
+  }
+}

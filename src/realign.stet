@@ -55,7 +55,7 @@ pub fn arrange_within(
 
   claim if succeeds and result is none { need_more_shafts(stripes, max_span, tally, shafts) }
 
-  for stripe in stripes { budget.spend(1000 + stripe.repeat.pow(2)) }
+  pay_for_choices(stripes, edit budget)
   choices = stripes.map(stripe => Choices.of(stripe))
   top_ranked = choices.map(all => all.top_ranked())
   prove every placed: List<PlacedStripe> {
@@ -109,6 +109,10 @@ fn Search.of(choices: [Choices], max_span: Int, shafts: Int, edit budget: Budget
   })
 
   Search { path, routes, max_span, shafts, bytes }
+}
+
+fn pay_for_choices(stripes: [Stripe], edit budget: Budget) {
+  for stripe in stripes { budget.spend(1000 + stripe.repeat.pow(2)) }
 }
 
 fn pay_for_joins(left: Choices, right: Choices, edit budget: Budget) {
