@@ -1,12 +1,16 @@
 // Finds an arrangement for a loom whose shafts the usual one would overfill, or else how many
 // shafts it would take. That can be too hard to settle, so it's given a fixed amount of work.
-import ./align
+import ./align { Graph }
 import ./budget { Budget, OverBudget }
+import ./floors
 import ./stripe { PlacedStripe, Stripe }
 import ./tally { Tally }
 
 // This is enough for any search that takes up to two seconds. Less would change some drafts.
 const search_work = 3_700_000_000
+const quick_search_work = 100_000_000
+const graph_work = 300_000_000
+const floors_work = 800_000_000
 
 // What's known so far, of the arrangements that keep the span limit.
 pub type Fitting {
@@ -35,6 +39,10 @@ pub fn Fitting.of(
 
   shafts = tally.shafts_for(usual)
   var fitting = Fitting { stripes, max_span, tally, ring: usual, shafts, least: tally.least() }
+  fitting.search(loom_shafts, quick_search_work)  // This settles most designs.
+  if fitting.is_settled(loom_shafts) { return fitting }
+
+  fitting.narrow()
   fitting.search(loom_shafts, search_work)
   fitting
 }
@@ -66,6 +74,17 @@ fn Fitting.search(edit self, loom_shafts: Int, work: Int) {
       none => @least = target + 1
     }
   }
+}
+
+// Closes in on the fewest shafts, in ways that stay quick on a long warp.
+fn Fitting.narrow(edit self) {
+  claim @has_inputs_of(old self)
+
+  var budget = Budget(graph_work)
+  graph = Graph.of(@stripes, @max_span, edit budget) catch OverBudget {} { return }
+  work = floors_work / @tally.families.size
+  fewest = @tally.families.map(family => floors.floor(family, graph, @tally.heddles, work))
+  @least = max(@least, fewest.sum())
 }
 
 fn Fitting.is_settled(self, loom_shafts: Int) -> Bool {

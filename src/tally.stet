@@ -10,7 +10,7 @@ import ./threading { Heddles }
 import ./weave { Face, Repeat }
 
 // The threads of one face and repeat.
-data Family {
+pub data Family {
   face: Face,
   repeat: Repeat,
   shafts: Int,           // For the threads whose ties are known.
@@ -19,7 +19,7 @@ data Family {
   room: List<Int>,       // For each tie, how many of them it could take without a fresh shaft.
 }
 
-pub type Tally { pub readonly heddles: Heddles, families: List<Family> }
+pub type Tally { pub readonly heddles: Heddles, pub readonly families: List<Family> }
 
 // The count before any step or alignment is chosen.
 pub fn Tally.of(stripes: [Stripe], heddles: Heddles) -> Tally {
@@ -108,12 +108,16 @@ fn Family.of(stripes: [Stripe], face: Face, repeat: Repeat, heddles: Heddles) ->
   }
 }
 
+// How many leftovers the stripe has, if it's in this family.
+pub fn Family.leftovers_of(self, stripe: Stripe) -> Int {
+  if stripe.kind.face == @face and stripe.repeat == @repeat { stripe.width % @repeat } else { 0 }
+}
+
 fn Family.placing(self, placed: PlacedStripe, heddles: Heddles) -> Family {
   claim result.follows(self, placed, heddles)
 
-  stripe = placed.stripe
-  leftovers = stripe.width % stripe.repeat
-  if stripe.kind.face != @face or stripe.repeat != @repeat or leftovers == 0 { return self }
+  leftovers = @leftovers_of(placed.stripe)
+  if leftovers == 0 { return self }
 
   var room = copy @room
   for thread in 0..leftovers {
@@ -144,7 +148,7 @@ fn Family.placing(self, placed: PlacedStripe, heddles: Heddles) -> Family {
   after
 }
 
-fn Family.least(self, heddles: Heddles) -> Int {
+pub fn Family.least(self, heddles: Heddles) -> Int {
   claim every ring: List<PlacedStripe> {
     every count in 0..=ring.size {
       if @awaits(ring, count) {
@@ -163,7 +167,7 @@ fn Family.least(self, heddles: Heddles) -> Int {
 }
 
 // Whether none of the leftovers can start a fresh shaft, or else each of them has to.
-fn Family.is_settled(self, heddles: Heddles) -> Bool {
+pub fn Family.is_settled(self, heddles: Heddles) -> Bool {
   @room.all(free => free == @waiting_stripes)
     or (@room.all(free => free == 0) and min(heddles, @waiting_stripes) == 1)
 }
