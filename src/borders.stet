@@ -128,6 +128,19 @@ pub fn spans_by_slide(left: PlacedStripe, right: PlacedStripe) -> List<Int> {
   })
 }
 
+// The longest span across any of a ring's borders.
+pub fn longest_span(stripes: [PlacedStripe]) -> Int {
+  claim are_within(stripes, result) and not are_within(stripes, result - 1)
+
+  crossing = List.filled_by(
+    stripes.size,
+    at => spans_by_slide(stripes[at], stripes[(at + 1) % stripes.size])[0],
+  )
+  prove every placed in stripes { placed.slid(0) == placed }
+  prove every at in 0..stripes.size { span_after(stripes, at) == crossing[at] }
+  crossing.max() else panic("there's at least one stripe")
+}
+
 // About what one call of `spans_by_slide` costs, in a Budget's units.
 pub fn work_of_sliding(left: Stripe, right: Stripe) -> Int {
   900 + (left.repeat + right.repeat).pow(2) + 4 * left.repeat * right.repeat

@@ -22,7 +22,10 @@ import ./weave { Face, Repeat }
 pub data Limits { shafts: Int, max_span: Int, treadles: Int? = none, heddles: Heddles = unlimited }
 
 // Why a design isn't the usual one, which is the one that a loom with shafts to spare would get.
-pub data Realignment { usual_shafts: Int }
+pub data Realignment {
+  usual_shafts: Int,
+  is_best: Bool,  // Whether it's known that no better arrangement fits.
+}
 
 pub type Design {
   pub readonly limits: Limits,
@@ -300,7 +303,10 @@ fn within_shafts(
   if usual_shafts <= limits.shafts { return (usual, none) }
 
   found = Fitting.of(usual, stripes, limits.max_span, tally, limits.shafts)
-  if found.shafts <= limits.shafts { return (found.ring, Realignment { usual_shafts }) }
+  if found.shafts <= limits.shafts {
+    return (found.ring, Realignment { usual_shafts, is_best: found.is_best })
+  }
+
   if found.least <= limits.shafts { fail Undecided { usual_shafts } }
   fail rejection_within_span(found, limits)
 }
@@ -379,7 +385,7 @@ fn least_limit(stripes: [Stripe], max_span: Int) -> Int {
     invariant is_arrangement_of(best, stripes)
     invariant too_short >= max_span and align.nothing_fits(stripes, too_short)
 
-    span = longest_border_span(best)
+    span = borders.longest_span(best)
 
     // The least limit is above `too_short`, and no more than `span`.
     prove align.fits(best, stripes, span) and not align.fits(best, stripes, too_short)
@@ -392,16 +398,4 @@ fn least_limit(stripes: [Stripe], max_span: Int) -> Int {
       none => too_short = halfway
     }
   }
-}
-
-fn longest_border_span(stripes: [PlacedStripe]) -> Int {
-  claim borders.are_within(stripes, result) and not borders.are_within(stripes, result - 1)
-
-  crossing = List.filled_by(
-    stripes.size,
-    at => borders.spans_by_slide(stripes[at], stripes[(at + 1) % stripes.size])[0],
-  )
-  prove every placed in stripes { placed.slid(0) == placed }
-  prove every at in 0..stripes.size { borders.span_after(stripes, at) == crossing[at] }
-  crossing.max() else panic("there's at least one stripe")
 }

@@ -250,7 +250,11 @@ fn check_heddles_against_model(bands: [Band], heddles: Heddles) {
       expect within_span.all(((needed, other)) => needed > shafts or other.cost >= score.cost)
       expect (at == usual) == (scores[usual].0 <= shafts)
       expect found.realignment
-        == if at == usual { none } else { Realignment { usual_shafts: scores[usual].0 } }
+        == if at == usual {
+          none
+        } else {
+          Realignment { usual_shafts: scores[usual].0, is_best: true }
+        }
     }
   }
 }

@@ -1,8 +1,10 @@
 // Finds an arrangement for a loom whose shafts the usual one would overfill, or else how many
 // shafts it would take. That can be too hard to settle, so it's given a fixed amount of work.
 import ./align { Graph }
+import ./borders
 import ./budget { Budget, OverBudget }
 import ./floors
+import ./nudge
 import ./stripe { PlacedStripe, Stripe }
 import ./tally { Tally }
 
@@ -11,6 +13,7 @@ const search_work = 3_700_000_000
 const quick_search_work = 100_000_000
 const graph_work = 300_000_000
 const floors_work = 800_000_000
+const nudge_work = 1_000_000_000
 
 // What's known so far, of the arrangements that keep the span limit.
 pub type Fitting {
@@ -42,7 +45,7 @@ pub fn Fitting.of(
   fitting.search(loom_shafts, quick_search_work)  // This settles most designs.
   if fitting.is_settled(loom_shafts) { return fitting }
 
-  fitting.narrow()
+  fitting.narrow(loom_shafts)
   fitting.search(loom_shafts, search_work)
   fitting
 }
@@ -77,7 +80,7 @@ fn Fitting.search(edit self, loom_shafts: Int, work: Int) {
 }
 
 // Closes in on the fewest shafts, in ways that stay quick on a long warp.
-fn Fitting.narrow(edit self) {
+fn Fitting.narrow(edit self, loom_shafts: Int) {
   claim @has_inputs_of(old self)
 
   var budget = Budget(graph_work)
@@ -85,6 +88,11 @@ fn Fitting.narrow(edit self) {
   work = floors_work / @tally.families.size
   fewest = @tally.families.map(family => floors.floor(family, graph, @tally.heddles, work))
   @least = max(@least, fewest.sum())
+
+  goal = max(@least, loom_shafts)
+  ring = nudge.toward_fewer_shafts(@ring, graph, @tally, fewest, goal, nudge_work)
+  if borders.longest_span(ring) > @max_span { panic("nudging let a long span through") }
+  self = Fitting { ..self, shafts: @tally.shafts_for(ring), ring }
 }
 
 fn Fitting.is_settled(self, loom_shafts: Int) -> Bool {

@@ -125,7 +125,7 @@ fn fewest_after(placement: Placement, onward: [Int?], fewest: Int, edit budget: 
 fn leftovers_on(family: Family, ties: [Bool], placed: PlacedStripe) -> Int {
   var threads = 0
   for thread in 0..family.leftovers_of(placed.stripe) {
-    threads += Int(ties[(placed.first_tie + placed.step * thread) % family.repeat])
+    threads += Int(ties[placed.tie_of(thread)])
   }
 
   threads

@@ -133,7 +133,8 @@ fn spaced(numbers: [Size]) -> Text { numbers.map(number => "{number}").join(" ")
 fn counted_from_one(positions: [Size]) -> Text { positions.map(at => "{at + 1}").join(" ") }
 
 pub fn notice(realignment: Realignment) -> Text {
-  "realigned to fit the heddles: the usual design needs {realignment.usual_shafts} shafts"
+  caveat = if realignment.is_best { "" } else { ", and a better alignment may exist" }
+  "realigned to fit the heddles: the usual design needs {realignment.usual_shafts} shafts{caveat}"
 }
 
 pub fn doubt(undecided: Undecided, limits: Limits) -> Text {

@@ -96,6 +96,12 @@ pub spec fn PlacedStripe.tie(self, thread: Int) -> Int {
   (@first_tie + @step * thread) % @stripe.repeat
 }
 
+pub fn PlacedStripe.tie_of(self, thread: Size) -> Size {
+  claim result == @tie(thread)
+
+  (@first_tie + @step * thread) % @stripe.repeat
+}
+
 // The thread that a pick ties in the stripe's first repeat.
 pub spec fn PlacedStripe.thread_tied_by(self, pick: Int) -> Int {
   opaque

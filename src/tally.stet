@@ -108,9 +108,13 @@ fn Family.of(stripes: [Stripe], face: Face, repeat: Repeat, heddles: Heddles) ->
   }
 }
 
+pub fn Family.has(self, stripe: Stripe) -> Bool {
+  stripe.kind.face == @face and stripe.repeat == @repeat
+}
+
 // How many leftovers the stripe has, if it's in this family.
 pub fn Family.leftovers_of(self, stripe: Stripe) -> Int {
-  if stripe.kind.face == @face and stripe.repeat == @repeat { stripe.width % @repeat } else { 0 }
+  if @has(stripe) { stripe.width % @repeat } else { 0 }
 }
 
 fn Family.placing(self, placed: PlacedStripe, heddles: Heddles) -> Family {
@@ -123,7 +127,7 @@ fn Family.placing(self, placed: PlacedStripe, heddles: Heddles) -> Family {
   for thread in 0..leftovers {
     invariant every tie, free in room { free == @room[tie] - tied_at(placed, thread, tie) }
 
-    room[(placed.first_tie + placed.step * thread) % @repeat] -= 1
+    room[placed.tie_of(thread)] -= 1
   }
 
   // Room that nothing is left to use is dropped, so that the search sees more tallies as equal.

@@ -1,0 +1,215 @@
+// Frees shafts by trial and error, moving a few neighboring stripes at a time.
+//
+// This is quick however long the warp is, but it may miss an arrangement that fits, or a better
+// one. Its random numbers have a fixed seed, so that a command always gives the same answer.
+import random
+import ./align { Graph }
+import ./budget { Budget, OverBudget }
+import ./stripe { PlacedStripe }
+import ./tally { Tally }
+import ./threading { Heddles }
+
+// A longer run seldom meets the next stripe within the span limit.
+const longest_run = 40
+
+// One arrangement.
+data Warp {
+  numbers: List<Size>,  // Each stripe's placement in the graph.
+  overflow: List<List<Int>>,  // For each tie of each family, its leftovers less its room.
+  ranks: Int = 0,  // These two are the totals to keep low, counted from the first warp's.
+  spans: Int = 0,
+}
+
+// Other placements for the stripes that follow this one.
+data Run { after: Size, numbers: List<Size> }
+
+type Nudger {
+  graph: read Graph,
+  tally: read Tally,
+  family_of: List<Size>,
+  rng: random.Rng,
+  budget: Budget,
+}
+
+// Rearranges the ring to need fewer shafts, until it's down to the goal or the work runs out. No
+// work is spent on getting a family below its floor.
+pub fn toward_fewer_shafts(
+  ring: [PlacedStripe],
+  graph: Graph,
+  tally: Tally,
+  floors: [Int],
+  goal: Int,
+  work: Int,
+) -> List<PlacedStripe> {
+  require goal >= floors.sum()
+
+  family_of: List<Size> = ring.map(
+    placed => tally.families.find_where(family => family.has(placed.stripe))
+      else panic("each stripe has a family")
+  )
+  var nudger = Nudger { graph, tally, family_of, rng: random.new(1), budget: Budget(work) }
+  var best = nudger.warp_of(ring)
+  nudger.improve(edit best, floors, goal) catch OverBudget {} {}
+  List.filled_by(ring.size, at => graph.layers[at].value[best.numbers[at]].placed)
+}
+
+fn Nudger.warp_of(self, ring: [PlacedStripe]) -> Warp {
+  numbers: List<Size> = List.filled_by(ring.size, at => {
+    @graph.layers[at].value.find_where(placement => placement.placed == ring[at])
+      else panic("the graph has every placement")
+  })
+
+  var warp = Warp {
+    numbers,
+    overflow: @tally.families.map(family => family.room.map(free => -free)),
+  }
+
+  for at in 0..ring.size { @count_stripe(edit warp, at, 1) }
+  warp
+}
+
+fn Nudger.improve(edit self, edit best: Warp, floors: [Int], goal: Int) {
+  var round = 0, shafts = best.shafts(@tally)
+  while shafts.sum() > goal {
+    for family, floor in floors {
+      while shafts[family] > floor and shafts.sum() > goal {
+        var fewer = copy shafts
+        fewer[family] -= 1
+        best = @attempt(best, fewer, round) else break
+        shafts = best.shafts(@tally)
+      }
+    }
+
+    round += 1
+  }
+
+  @tidy(edit best, goal)
+}
+
+// Tries to get each family down to these shafts. The first round spoils the cloth no more than it
+// has to. Later ones try for longer, and every other one scrambles it first, to escape a dead end.
+fn Nudger.attempt(edit self, start: Warp, shafts: [Int], round: Int) -> Warp? {
+  @budget.spend(start.numbers.size + 4 * @tally.bytes())
+  var warp = copy start
+  if round > 0 and round % 2 == 0 {
+    for _ in 0..@rng.below(2 * warp.numbers.size) { @try_a_run(edit warp, _ => true) }
+  }
+
+  tally = @tally
+  var score = warp.score(tally, shafts)
+  for _ in 0..warp.numbers.size * (20 + round * round) {
+    if score.0 == 0 { break }
+    @try_a_run(edit warp, moved => {
+      next = moved.score(tally, shafts)
+      is_kept = if round == 0 { next <= score } else { next.0 <= score.0 }
+      if is_kept { score = next }
+      is_kept
+    })
+  }
+
+  if score.0 == 0 { warp } else { none }
+}
+
+// Wins back what scatter and clean borders it can, without going over the goal.
+fn Nudger.tidy(edit self, edit warp: Warp, goal: Int) {
+  tally = @tally
+  for _ in 0..1000 * warp.numbers.size {
+    cost = (warp.ranks, warp.spans)
+    @try_a_run(
+      edit warp,
+      moved => (moved.ranks, moved.spans) <= cost and moved.shafts(tally).sum() <= goal,
+    )
+  }
+}
+
+// Moves a random run of stripes, and moves it back unless the result is to be kept.
+fn Nudger.try_a_run(edit self, edit warp: Warp, is_kept: fn(Warp) -> Bool) {
+  var run = @random_run(warp) else return
+  @budget.spend((100 + @tally.bytes() / 2) * (1 + run.numbers.size))
+  @exchange(edit warp, edit run)
+  if not is_kept(warp) { @exchange(edit warp, edit run) }
+}
+
+// Follows random links from a random stripe, until one can meet the next stripe where it is.
+fn Nudger.random_run(edit self, warp: Warp) -> Run? {
+  count = warp.numbers.size
+  var run = Run { after: @rng.below(count), numbers: [] }
+  var number = warp.numbers[run.after]
+  for ahead in 0..min(count, longest_run) {
+    at = (run.after + ahead) % count
+    placement = @graph.layers[at].value[number]
+    @budget.spend(50 + min(placement.links.size, 700))
+    if ahead > 0 and placement.span_into(warp.numbers[(at + 1) % count]) is not none { return run }
+    number = (try @rng.choice(placement.links)).to
+    run.numbers.push(number)
+  }
+
+  none
+}
+
+// Swaps the run's placements with the warp's, so doing it twice changes nothing.
+fn Nudger.exchange(self, edit warp: Warp, edit run: Run) {
+  @count_run(edit warp, run, -1)
+  for ahead, edit number in run.numbers {
+    swap(edit number, edit warp.numbers[(run.after + 1 + ahead) % warp.numbers.size])
+  }
+
+  @count_run(edit warp, run, 1)
+}
+
+// Adds the stripes that are in the run's place to the warp's totals, or with a sign of -1, takes
+// them out.
+fn Nudger.count_run(self, edit warp: Warp, run: Run, sign: Int) {
+  for ahead in 0..=run.numbers.size {
+    @count_stripe(edit warp, (run.after + ahead) % warp.numbers.size, sign)
+  }
+}
+
+// A stripe counts with its right border.
+fn Nudger.count_stripe(self, edit warp: Warp, at: Size, sign: Int) {
+  placement = @graph.layers[at].value[warp.numbers[at]]
+  span = placement.span_into(warp.numbers[(at + 1) % warp.numbers.size])
+    else panic("a warp keeps the span limit")
+  warp.ranks += sign * placement.rank
+  warp.spans += sign * span
+
+  placed = placement.placed
+  edit overflow = warp.overflow[@family_of[at]]
+  for thread in 0..placed.stripe.width % placed.stripe.repeat {
+    overflow[placed.tie_of(thread)] += sign
+  }
+}
+
+// How many each family needs.
+fn Warp.shafts(self, tally: Tally) -> List<Int> {
+  List.filled_by(
+    @overflow.size,
+    at => tally.families[at].shafts + fresh_shafts(@overflow[at], tally.heddles),
+  )
+}
+
+// How many threads are in the way of these shafts, and then the cost.
+fn Warp.score(self, tally: Tally, shafts: [Int]) -> (Int, Int, Int) {
+  var threads = 0
+  for at, family in tally.families {
+    threads += threads_in_the_way(@overflow[at], shafts[at] - family.shafts, tally.heddles)
+  }
+
+  (threads, @ranks, @spans)
+}
+
+fn fresh_shafts(overflow: [Int], heddles: Heddles) -> Int {
+  overflow.sum(threads => max(threads, 0).ceil_div(heddles))
+}
+
+// About how many threads would have to move, to empty all but this many of the fresh shafts.
+fn threads_in_the_way(overflow: [Int], allowed: Int, heddles: Heddles) -> Int {
+  too_many = fresh_shafts(overflow, heddles) - allowed
+  if too_many <= 0 { return 0 }
+
+  var on_last_shafts =
+    overflow.filter_map(threads => if threads > 0 { (threads - 1) % heddles + 1 } else { none })
+  on_last_shafts.sort()
+  emptiest = on_last_shafts.first_items(too_many)
+  emptiest.sum() + (too_many - emptiest.size) * heddles
+}
