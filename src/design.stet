@@ -258,6 +258,7 @@ pub fn Design.shafts_up(self, pick: Size) -> List<Size> {
 
 // Finds a fault that no choice of steps or alignment could mend.
 fn rejection_of_weaves(stripes: [Stripe], limits: Limits) -> Rejection? {
+  require stripes.size > 0
   claim if result is some(why) { why.is_true_of(stripes, limits) }
   claim if result is none { weaves_keep(stripes, limits.max_span) }
 
@@ -273,7 +274,12 @@ fn rejection_of_weaves(stripes: [Stripe], limits: Limits) -> Rejection? {
   proof tally_counts_every_draft(tally, stripes)
   least = tally.least()
   if least <= limits.shafts { return none }
-  if tally.is_settled() { :too_few_shafts(least) } else { :too_few_shafts_at_best(least) }
+  if tally.is_settled() { return :too_few_shafts(least) }
+
+  // A loom with just `least` shafts may well be rejected too, so look for a count that would do.
+  start = fitting.any_within_span(stripes, limits.max_span, tally)
+    else return :too_few_shafts_at_best(least)
+  rejection_within_span(Fitting.of(start, stripes, limits.max_span, tally, limits.shafts), limits)
 }
 
 // Keeps the usual arrangement unless it fills too many shafts.

@@ -237,7 +237,6 @@ fn check_heddles_against_model(bands: [Band], heddles: Heddles) {
       found = Design.solve(stripes, Limits { shafts, max_span, heddles }) catch Rejection(why) {
         expect shafts < fewest and match why {
           :too_few_shafts(needed) => counts.all(count => count == needed)
-          :too_few_shafts_at_best(least) => shafts < least <= counts[0]
           else => why == :too_few_shafts_within_span(fewest)
         }
 

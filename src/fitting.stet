@@ -8,12 +8,13 @@ import ./nudge
 import ./stripe { PlacedStripe, Stripe }
 import ./tally { Tally }
 
-// This is enough for any search that takes up to two seconds. Less would change some drafts.
-const search_work = 3_700_000_000
+// Together these take about five seconds, which leaves a margin below the ten that are promised.
+const start_work = 300_000_000
 const quick_search_work = 100_000_000
 const graph_work = 300_000_000
 const floors_work = 800_000_000
-const nudge_work = 1_000_000_000
+const nudge_work = 1_200_000_000
+const search_work = 3_700_000_000  // Any search of up to two seconds has to end within this.
 
 // What's known so far, of the arrangements that keep the span limit.
 pub type Fitting {
@@ -29,19 +30,33 @@ pub type Fitting {
   claim align.fits(@ring, @stripes, @max_span) and @shafts == @tally.total(@ring, @ring.size)
   claim align.need_more_shafts(@stripes, @max_span, @tally, @least - 1)
 
+// An arrangement that keeps the span limit, if one is quick to find. The usual one can take
+// minutes.
+pub fn any_within_span(stripes: [Stripe], max_span: Int, tally: Tally) -> List<PlacedStripe>? {
+  require stripes.size > 0
+  proved require tally.is_for(stripes)
+  claim if result is some(ring) { align.fits(ring, stripes, max_span) }
+
+  var budget = Budget(start_work)
+  align.arrange_within(stripes, max_span, tally, Int.max_value(), edit budget) catch OverBudget {} {
+    none
+  }
+}
+
+// Learns what it can, starting from an arrangement that needs too many shafts.
 pub fn Fitting.of(
-  usual: List<PlacedStripe>,
+  start: List<PlacedStripe>,
   stripes: [Stripe],
   max_span: Int,
   tally: Tally,
   loom_shafts: Int,
 ) -> Fitting {
   require stripes.size > 0
-  proved require tally.is_for(stripes), align.fits(usual, stripes, max_span)
+  proved require tally.is_for(stripes), align.fits(start, stripes, max_span)
   claim result.stripes == stripes and result.max_span == max_span and result.tally == tally
 
-  shafts = tally.shafts_for(usual)
-  var fitting = Fitting { stripes, max_span, tally, ring: usual, shafts, least: tally.least() }
+  shafts = tally.shafts_for(start)
+  var fitting = Fitting { stripes, max_span, tally, ring: start, shafts, least: tally.least() }
   fitting.search(loom_shafts, quick_search_work)  // This settles most designs.
   if fitting.is_settled(loom_shafts) { return fitting }
 

@@ -634,6 +634,8 @@ test "a rejection for shafts counts the fresh ones" with scenarios {
     expect run_command("--shafts 5 --max-span 1 --heddles 2 plain:10")
       == rejection("these stripes need 6 shafts, and the loom has 5")
     expect run_command("--shafts 2 --max-span 1 --heddles 2 plain:3 plain:3")
+      == rejection("within the span limit, these stripes need 4 shafts, and the loom has 2")
+    expect run_command("--shafts 2 --max-span 1 --heddles 4 plain:3 plain:3 plain:3")
       == rejection("these stripes need 3 shafts or more, and the loom has 2")
     expect run_command("--shafts 3 --max-span 1 --heddles 2 plain:3 plain:3")
       == rejection("within the span limit, these stripes need 4 shafts, and the loom has 3")
