@@ -3,7 +3,7 @@
 // The stripes form a ring, as the last one borders the first, and each border depends only on its
 // two stripes. So the best choice is a shortest path once around the ring, which is found exactly
 // by keeping the cheapest route to each placement of each stripe.
-part graph, realign, proofs/align, proofs/realign
+part graph, realign, proofs/align, proofs/graph, proofs/realign
 
 import ./borders { are_within, border_span, span_after }
 import ./budget { Budget, check_memory }

@@ -6,7 +6,7 @@ import ./budget { Budget, OverBudget }
 import ./floors
 import ./nudge
 import ./stripe { PlacedStripe, Stripe }
-import ./tally { Tally }
+import ./tally { Tally, floors_add_up }
 
 // Together these take about five seconds, which leaves a margin below the ten that are promised.
 const start_work = 300_000_000
@@ -14,7 +14,7 @@ const quick_search_work = 100_000_000
 const graph_work = 300_000_000
 const floors_work = 800_000_000
 const nudge_work = 1_200_000_000
-const search_work = 3_700_000_000  // Any search of up to two seconds has to end within this.
+const search_work = 4_000_000_000  // Any search of up to two seconds has to end within this.
 
 // What's known so far, of the arrangements that keep the span limit.
 pub type Fitting {
@@ -54,6 +54,7 @@ pub fn Fitting.of(
   require stripes.size > 0
   proved require tally.is_for(stripes), align.fits(start, stripes, max_span)
   claim result.stripes == stripes and result.max_span == max_span and result.tally == tally
+  claim result.least >= tally.least()
 
   shafts = tally.shafts_for(start)
   var fitting = Fitting { stripes, max_span, tally, ring: start, shafts, least: tally.least() }
@@ -67,10 +68,12 @@ pub fn Fitting.of(
 
 // Looks for the best arrangement that fits the loom and, if there's none, for the fewest shafts.
 fn Fitting.search(edit self, loom_shafts: Int, work: Int) {
-  claim @has_inputs_of(old self)
+  claim @builds_on(old self)
 
   var budget = Budget(work)
   while not @is_settled(loom_shafts) {
+    invariant @builds_on(old self)
+
     target = if @least <= loom_shafts { loom_shafts } else { @shafts - 1 }
     found = align.arrange_within(
       @stripes,
@@ -96,12 +99,19 @@ fn Fitting.search(edit self, loom_shafts: Int, work: Int) {
 
 // Closes in on the fewest shafts, in ways that stay quick on a long warp.
 fn Fitting.narrow(edit self, loom_shafts: Int) {
-  claim @has_inputs_of(old self)
+  claim @builds_on(old self)
 
   var budget = Budget(graph_work)
   graph = Graph.of(@stripes, @max_span, edit budget) catch OverBudget {} { return }
   work = floors_work / @tally.families.size
   fewest = @tally.families.map(family => floors.floor(family, graph, @tally.heddles, work))
+  prove every ring: List<PlacedStripe> {
+    if align.fits(ring, @stripes, @max_span) { fewest.sum() <= @tally.total(ring, ring.size) }
+  } by {
+    prove graph.has(ring) and @tally.awaits(ring, ring.size)
+    floors_add_up(@tally, fewest, ring, fewest.size)
+  }
+
   @least = max(@least, fewest.sum())
 
   goal = max(@least, loom_shafts)
@@ -114,6 +124,9 @@ fn Fitting.is_settled(self, loom_shafts: Int) -> Bool {
   @is_best or (@least > loom_shafts and @least == @shafts)
 }
 
-spec fn Fitting.has_inputs_of(self, other: Fitting) -> Bool {
-  @stripes == other.stripes and @max_span == other.max_span and @tally == other.tally
+spec fn Fitting.builds_on(self, other: Fitting) -> Bool {
+  @stripes == other.stripes
+    and @max_span == other.max_span
+    and @tally == other.tally
+    and @least >= other.least
 }

@@ -11,39 +11,68 @@ pub data Placement { placed: PlacedStripe, rank: Size, links: List<Link> }
 pub data Graph { layers: List<Frozen<List<Placement>>> }
 
 pub fn Graph.of(stripes: [Stripe], max_span: Int, edit budget: Budget) -> Graph {
-  var layers = List<Frozen<List<Placement>>>()
-  var known = Map<(Stripe, Stripe), Frozen<List<Placement>>>()
-  for at, left in stripes {
-    right = stripes[(at + 1) % stripes.size]
-    layers.push(
-      known.get_or_insert_by(
-        (left, right),
-        () => Frozen.of(layer_of(left, right, max_span, edit budget)),
-      )
-    )
+  claim if succeeds { result.is_for(stripes) }
+  claim every ring: List<PlacedStripe> {
+    if succeeds and fits(ring, stripes, max_span) { result.has(ring) }
   }
 
-  Graph { layers }
+  pay_for_choices(stripes, edit budget)
+  choices = stripes.map(stripe => Choices.of(stripe))
+  var layers = List<Frozen<List<Placement>>>()
+  var known = Map<(Choices, Choices), Frozen<List<Placement>>>()
+  for at, left in choices {
+    invariant layers.size == at and are_layers(layers, choices, max_span)
+    invariant every pair, layer in known { is_layer(layer.value, pair.0, pair.1, max_span) }
+
+    right = choices[(at + 1) % choices.size]
+    layer = known.get((left, right)) else Frozen.of(layer_of(left, right, max_span, edit budget))
+    known[(left, right)] = layer
+    layers.push(layer)
+  }
+
+  graph = Graph { layers }
+  prove every ring: List<PlacedStripe> {
+    if fits(ring, stripes, max_span) { graph.has(ring) }
+  } by {
+    ring_has_path(graph, choices, max_span, ring)
+  }
+
+  graph
 }
 
-fn layer_of(stripe: Stripe, next: Stripe, max_span: Int, edit budget: Budget) -> List<Placement> {
-  pay_for_choices([stripe, next], edit budget)
-  left = Choices.of(stripe)
-  right = Choices.of(next)
+fn layer_of(left: Choices, right: Choices, max_span: Int, edit budget: Budget) -> List<Placement> {
+  claim if succeeds { is_layer(result, left, right, max_span) }
+
+  repeat = left.stripe.repeat
   pay_for_joins(left, right, edit budget)
+  budget.spend(
+    20 * left.candidates.size * repeat,
+    times: right.candidates.size * right.stripe.repeat,
+  )
   border = allowed_joins(left, right, max_span)
-  List.filled_by(left.candidates.size * stripe.repeat, number => {
-    budget.spend(20, times: right.candidates.size * next.repeat)
-    candidate = number / stripe.repeat
-    links = links_along(border[candidate], number % stripe.repeat, right)
-    Placement { placed: left.placed(number), rank: left.candidates[candidate].rank, links }
+  List.filled_by(left.candidates.size * repeat, number => Placement {
+    placed: left.placed(number),
+    rank: left.candidates[number / repeat].rank,
+    links: links_along(border[number / repeat], number % repeat, right),
   })
 }
 
 fn links_along(joins: [Join], tie: Size, right: Choices) -> List<Link> {
+  claim every to in 0..right.count() {
+    if any_leads(joins, tie, right, to) {
+      any link in result { link.to == to }
+    }
+  }
+
   var routes = right.no_routes(), links = List<Link>()
   follow_joins(edit routes, 0, Cost {}, tie, joins, right)
   for to, reached in routes {
+    invariant every done in 0..to {
+      if routes[done] is not none {
+        any link in links { link.to == done }
+      }
+    }
+
     if reached is some(route) {
       links.push(Link { to: u32(to), span: u32(route.cost.spans) })
     }

@@ -5,7 +5,7 @@
 import random
 import ./align { Graph }
 import ./budget { Budget, OverBudget }
-import ./stripe { PlacedStripe }
+import ./stripe { PlacedStripe, Stripe, is_arrangement_of }
 import ./tally { Tally }
 import ./threading { Heddles }
 
@@ -42,6 +42,9 @@ pub fn toward_fewer_shafts(
   work: Int,
 ) -> List<PlacedStripe> {
   require goal >= floors.sum()
+  claim result.size == ring.size and every stripes: List<Stripe> {
+    if graph.is_for(stripes) and stripes.size == ring.size { is_arrangement_of(result, stripes) }
+  }
 
   family_of: List<Size> = ring.map(
     placed => tally.families.find_where(family => family.has(placed.stripe))

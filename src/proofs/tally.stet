@@ -104,7 +104,7 @@ spec fn share(ring: [PlacedStripe], count: Int, face: Face, repeat: Repeat) -> S
 }
 
 // How many of a family's leftovers in the first `count` stripes have this tie.
-spec fn extras(ring: [PlacedStripe], count: Int, face: Face, repeat: Repeat, tie: Int) -> Int {
+pub spec fn extras(ring: [PlacedStripe], count: Int, face: Face, repeat: Repeat, tie: Int) -> Int {
   require 0 <= count <= ring.size
   claim result >= 0
 
@@ -115,7 +115,7 @@ spec fn extras(ring: [PlacedStripe], count: Int, face: Face, repeat: Repeat, tie
 }
 
 // Whether it's just the first `count` stripes that are still to be placed.
-spec fn Family.awaits(self, ring: [PlacedStripe], count: Int) -> Bool {
+pub spec fn Family.awaits(self, ring: [PlacedStripe], count: Int) -> Bool {
   0 <= count <= ring.size
     and @waiting_threads == share(ring, count, @face, @repeat).leftovers
     and @waiting_stripes == share(ring, count, @face, @repeat).stripes_with_leftovers
@@ -123,12 +123,18 @@ spec fn Family.awaits(self, ring: [PlacedStripe], count: Int) -> Bool {
     and every free in @room { 0 <= free <= @waiting_stripes }
 }
 
-spec fn fresh_shafts(threads: Int, room: Int, heddles: Heddles) -> Int {
+pub spec fn fresh_shafts(threads: Int, room: Int, heddles: Heddles) -> Int {
   if threads <= room { 0 } else { (threads - room).ceil_div(heddles) }
 }
 
 // The shafts that one tie's waiting leftovers would start.
-spec fn Family.fresh(self, ring: [PlacedStripe], count: Int, heddles: Heddles, tie: Int) -> Int {
+pub spec fn Family.fresh(
+  self,
+  ring: [PlacedStripe],
+  count: Int,
+  heddles: Heddles,
+  tie: Int,
+) -> Int {
   opaque
 
   claim result >= 0
@@ -140,7 +146,7 @@ spec fn Family.fresh(self, ring: [PlacedStripe], count: Int, heddles: Heddles, t
   }
 }
 
-spec fn Family.total(self, ring: [PlacedStripe], count: Int, heddles: Heddles) -> Int {
+pub spec fn Family.total(self, ring: [PlacedStripe], count: Int, heddles: Heddles) -> Int {
   opaque
 
   require 0 <= count <= ring.size
@@ -208,7 +214,7 @@ proof fn each_thread_has_one_tie(placed: PlacedStripe, threads: Int, ties: Int) 
   }
 }
 
-proof fn extras_add_up(ring: [PlacedStripe], count: Int, face: Face, repeat: Repeat) {
+pub proof fn extras_add_up(ring: [PlacedStripe], count: Int, face: Face, repeat: Repeat) {
   require 0 <= count <= ring.size
   claim range_list(0, repeat).sum(tie => extras(ring, count, face, repeat, tie))
     == share(ring, count, face, repeat).leftovers
@@ -222,7 +228,13 @@ proof fn extras_add_up(ring: [PlacedStripe], count: Int, face: Face, repeat: Rep
 }
 
 // A tie has a thread from each whole repeat, and at most one more from each stripe.
-proof fn tie_has_its_share(ring: [PlacedStripe], count: Int, face: Face, repeat: Repeat, tie: Int) {
+pub proof fn tie_has_its_share(
+  ring: [PlacedStripe],
+  count: Int,
+  face: Face,
+  repeat: Repeat,
+  tie: Int,
+) {
   require 0 <= count <= ring.size, 0 <= tie < repeat
 
   spec extra = extras(ring, count, face, repeat, tie)
@@ -349,6 +361,21 @@ proof fn leftovers_need_room(
     leftovers_need_room(family, ring, count, heddles, tie)
     tie_has_its_share(ring, count, family.face, family.repeat, tie)
   }
+}
+
+// Counts that hold for each family add up to one that holds for them all.
+pub proof fn floors_add_up(tally: Tally, floors: [Int], ring: [PlacedStripe], count: Int) {
+  require floors.size == tally.families.size, 0 <= count <= floors.size
+  require every at, floor in floors {
+    floor <= tally.families[at].total(ring, ring.size, tally.heddles)
+  }
+
+  claim floors[..count].sum()
+    <= tally.families[..count].sum(family => family.total(ring, ring.size, tally.heddles))
+  claim if count == floors.size { floors.sum() <= tally.total(ring, ring.size) }
+  decreases count
+
+  if count > 0 { floors_add_up(tally, floors, ring, count - 1) }
 }
 
 // Sliding all the stripes together only passes each tie's threads on to another tie.
