@@ -12,9 +12,9 @@ import ./tally { Tally, floors_add_up }
 const start_work = 300_000_000
 const quick_search_work = 100_000_000
 const graph_work = 300_000_000
-const floors_work = 800_000_000
-const nudge_work = 1_200_000_000
-const search_work = 4_000_000_000  // Any search of up to two seconds has to end within this.
+const floors_work = 600_000_000
+const nudge_work = 1_000_000_000
+const search_work = 3_700_000_000  // Any search of up to two seconds has to end within this.
 
 // What's known so far, of the arrangements that keep the span limit.
 pub type Fitting {
