@@ -38,3 +38,16 @@ test "if the work runs out, the fewest shafts so far are kept" {
   expect nudged(warp, 6, 250, 8, work: 0).1 == 11
   expect nudged(warp, 6, 250, 8).1 == 9
 }
+
+test "a short ring keeps even the tightest span limit, and never gains a shaft" {
+  (text, max_span) = each(
+    ("plain:3 plain:3", 1),
+    ("satin:5:6 satin:5:6", 5),
+    ("satin:11:12 twill:11:13", 20),
+    ("satin:8:9 twill:4:6 sateen:8:11 plain:3", 8),
+  )
+  heddles = each(2..=4)
+  fewest = Tally.of(samples.stripes(text), heddles).least()
+  expect nudged(text, max_span, heddles, fewest, work: 1_000_000).1
+    <= nudged(text, max_span, heddles, fewest, work: 0).1
+}
