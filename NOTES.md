@@ -1,7 +1,7 @@
 # Notes
 
 ## Open questions
-None.
+- The 10 seconds for realigning and "the same answer, however busy the computer" can't both hold on every computer. The same answer wins: the work is fixed, and took up to about seven seconds when it was measured. Is that enough of a margin for yours?
 
 ## Rules that must always hold
 1. Within a satin repeat, every row and every column has exactly one binding point.
@@ -12,10 +12,11 @@ None.
 6. My design is rejected only if no choice of steps and alignment would fit.
 7. Threading my loom and following the lift plan, or the tie-up and treadling, weaves exactly the printed grid, whether I read them from the screen or the file.
 8. I never need more treadles than my loom has, no shaft is tied to both feet, and I'm rejected for treadles only if neither one foot nor any split would fit.
-9. A rejection or a command-line mistake leaves my file as it was, or absent.
+9. A rejection, a command-line mistake or an undecided design leaves my file as it was, or absent.
 10. No shaft carries more threads than it has heddles.
 11. Threads that always rise together are parted only when their shaft is full. Without `--heddles`, no shaft is ever full.
 12. I'm told whenever the heddles change my cloth.
+13. Realigning never keeps me waiting for minutes, or uses up my memory.
 
 ## Other rules
 - A stripe narrower than its repeat, such as `sateen:8:4`, is refused. Any greater width will do, whole repeats or not.
@@ -29,9 +30,10 @@ None.
 - Steps of equal scatter share a rank, and are listed from the smallest. The same command always gives the same design.
 - Shafts are numbered in the order that the threads first need them.
 - Threads fill the shafts from left to right, across all the stripes, and the loads aren't evened out. Fresh shafts count against the loom's.
-- `--heddles` changes the steps or the alignment only if the usual design would then need more shafts than the loom has. The best of those that fit is taken instead. The feet and the treadling never change.
-- A rejection for shafts counts the fresh ones. Where the alignment could change the count, it gives one that no alignment gets below, and says "or more". If the loom has that many and still nothing fits, that fault is named last, with the fewest shafts that would do within the span limit.
-- A rejection names only the first fault found: a stripe's own weave, then the shafts, then the treadles, then the borders. One for a border gives the least limit that any arrangement keeps, whatever shafts that one needs, and names the first border that needs that limit however it's arranged. If there's none, it says "one of the borders".
+- `--heddles` changes the steps or the alignment only if the usual design would then need more shafts than the loom has. The best of those that fit is taken instead, or if that's too hard to find, any that fits. The feet and the treadling never change.
+- The line that says a draft is realigned comes after the file is saved, and before the draft is printed. It says that a better alignment may exist whenever the search for the best didn't end, even if the draft happens to be the best.
+- A rejection for shafts counts the fresh ones. Where the alignment could change the count, it gives the fewest within the span limit, even for a loom that's plainly too small, and that can take as long as realigning. It says "or more" only if the work runs out, or if no arrangement keeps the span limit.
+- A rejection names only the first fault found: a stripe's own weave, then the shafts, then the treadles, then the borders. The shafts come last if it takes a search to show that they're too few. One for a border gives the least limit that any arrangement keeps, whatever shafts that one needs, and names the first border that needs that limit however it's arranged. If there's none, it says "one of the borders".
 - A grid of more than 2^48 cells, which no memory could hold, is refused with exit code 2, before any other fault is looked for. There's no lower cap.
 - `--lift-plan`, `--treadles` and `--wif` never change the design that's chosen.
 - If the loom has a treadle for each different set of raised shafts, one is pressed at a time, even where two feet would need fewer.
