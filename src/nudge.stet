@@ -16,7 +16,7 @@ const longest_run = 40
 data Warp {
   numbers: List<Size>,  // Each stripe's placement in the graph.
   overflow: List<List<Int>>,  // For each tie of each family, its leftovers less its room.
-  ranks: Int = 0,  // These two are the totals to keep low, counted from the first warp's.
+  ranks: Int = 0,  // The totals to keep low: first the steps' ranks, and then the borders' spans.
   spans: Int = 0,
 }
 

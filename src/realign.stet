@@ -93,9 +93,10 @@ fn Search.of(choices: [Choices], max_span: Int, shafts: Int, edit budget: Budget
   for at, left in choices {
     right = path[at + 1]
     pay_for_joins(left, right, edit budget)
-    joins_and_routes =
-      (right.candidates.size + path[0].candidates.size) * left.candidates.size * left.stripe.repeat
-    bytes += 500 + 40 * joins_and_routes
+
+    // For each placement, there's up to a join to each candidate, and a route from each start.
+    placements = left.candidates.size * left.stripe.repeat
+    bytes += 500 + 40 * placements * (right.candidates.size + path[0].candidates.size)
     check_memory(bytes)
   }
 
