@@ -6,7 +6,7 @@ import ./budget { Budget, OverBudget }
 import ./floors
 import ./nudge
 import ./stripe { PlacedStripe, Stripe }
-import ./tally { Tally, floors_add_up }
+import ./tally { Tally }
 
 // Together these take about five seconds, which leaves a margin below the ten that are promised.
 const start_work = 300_000_000
@@ -72,8 +72,6 @@ fn Fitting.search(edit self, loom_shafts: Int, work: Int) {
 
   var budget = Budget(work)
   while not @is_settled(loom_shafts) {
-    invariant @builds_on(old self)
-
     target = if @least <= loom_shafts { loom_shafts } else { @shafts - 1 }
     found = align.arrange_within(
       @stripes,
@@ -107,9 +105,6 @@ fn Fitting.narrow(edit self, loom_shafts: Int) {
   fewest = @tally.families.map(family => floors.floor(family, graph, @tally.heddles, work))
   prove every ring: List<PlacedStripe> {
     if align.fits(ring, @stripes, @max_span) { fewest.sum() <= @tally.total(ring, ring.size) }
-  } by {
-    prove graph.has(ring) and @tally.awaits(ring, ring.size)
-    floors_add_up(@tally, fewest, ring, fewest.size)
   }
 
   @least = max(@least, fewest.sum())

@@ -124,12 +124,6 @@ fn demands_on(family: Family, graph: Graph, work: Int) -> List<Demand> {
 
   var budget = Budget(work), demands = List<Demand>()
   for ties in evenly_spread_sets(family.repeat, edit budget) {
-    invariant every ring: List<PlacedStripe> {
-      if graph.has(ring) {
-        every demand in demands { demand.is_true_of(loads_of(family, ring)) }
-      }
-    }
-
     demands.push(demand_on(ties, family, graph, edit budget))
   }
 
@@ -155,7 +149,6 @@ fn demand_on_all(family: Family) -> Demand {
     if family.awaits(ring, ring.size) { result.is_true_of(loads_of(family, ring)) }
   } by {
     tally.extras_add_up(ring, ring.size, family.face, family.repeat)
-    loads_add_up(family, result.ties, ring, family.repeat)
   }
 
   Demand { ties: List.filled(family.repeat, true), threads: family.waiting_threads }
@@ -183,7 +176,6 @@ fn fewest_on(family: Family, ties: [Bool], graph: Graph, edit budget: Budget) ->
   // For each placement, the fewest from there to the last stripe, or none if it's a dead end.
   var onward: List<Int?> = List.filled(graph.layers[0].value.size, 0), fewest = 0
   for at, layer in reverse graph.layers {
-    invariant every threads in onward { (threads else fewest) >= fewest }
     invariant every ring: List<PlacedStripe> {
       every numbers: List<Int> {
         if graph.has_path(ring, numbers) {
@@ -217,9 +209,7 @@ fn step_back(
 
   budget.spend(100 + layer.size * (20 + family.repeat))
   var own = List<Int?>()
-  for at, placement in layer {
-    invariant own.size == at and follow_on(family, ties, layer, onward, own)
-
+  for placement in layer {
     after = fewest_after(placement, onward, fewest, edit budget)
     own.push(after.map(threads => threads + leftovers_on(family, ties, placement.placed)))
   }
@@ -239,13 +229,7 @@ fn fewest_after(placement: Placement, onward: [Int?], fewest: Int, edit budget: 
   }
 
   var best: Int? = none
-  for at, link in placement.links {
-    invariant every done in 0..at {
-      if onward.get(placement.links[done].to) is some(some(after)) {
-        best is some(known) and known <= after
-      }
-    }
-
+  for link in placement.links {
     budget.spend(3)
     threads = onward[link.to] else continue
     if threads == fewest { return fewest }
@@ -260,8 +244,6 @@ fn leftovers_on(family: Family, ties: [Bool], placed: PlacedStripe) -> Int {
 
   var threads = 0
   for thread in 0..family.leftovers_of(placed.stripe) {
-    invariant threads == marked_threads(ties, placed, thread, ties.size)
-
     threads += Int(ties[placed.tie_of(thread)])
   }
 

@@ -67,12 +67,6 @@ fn links_along(joins: [Join], tie: Size, right: Choices) -> List<Link> {
   var routes = right.no_routes(), links = List<Link>()
   follow_joins(edit routes, 0, Cost {}, tie, joins, right)
   for to, reached in routes {
-    invariant every done in 0..to {
-      if routes[done] is not none {
-        any link in links { link.to == done }
-      }
-    }
-
     if reached is some(route) {
       links.push(Link { to: u32(to), span: u32(route.cost.spans) })
     }

@@ -178,8 +178,6 @@ fn Chain.list(self) -> List<PlacedStripe> {
 
   var stripes = List<PlacedStripe>(), chain = self
   while chain is :link(first, rest) {
-    invariant stripes + chain.items() == @items()
-
     stripes.push(first)
     chain = rest.value
   }

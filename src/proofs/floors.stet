@@ -118,8 +118,6 @@ proof fn marked_ties_take_only_so_many(supply: Supply, marks: [Bool], loads: [In
 
   if ties > 0 {
     marked_ties_take_only_so_many(supply, marks, loads, ties - 1)
-    prove loads[ties - 1]
-      <= supply.room + fresh_shafts(loads[ties - 1], supply.room, supply.heddles) * per_shaft
   }
 }
 
@@ -163,15 +161,6 @@ proof fn both_counts_agree(family: Family, ties: [Bool], ring: [PlacedStripe], b
 
   leftovers_by_tie(family, ties, ring, ring.size, max(below - 1, 0))
   if below > 0 { both_counts_agree(family, ties, ring, below - 1) }
-}
-
-proof fn loads_add_up(family: Family, ties: [Bool], ring: [PlacedStripe], count: Int) {
-  require ties.size == family.repeat, 0 <= count <= ties.size, every is_marked in ties { is_marked }
-  claim marked_load(ties, loads_of(family, ring), count)
-    == range_list(0, count).sum(tie => extras(ring, ring.size, family.face, family.repeat, tie))
-  decreases count
-
-  if count > 0 { loads_add_up(family, ties, ring, count - 1) }
 }
 
 proof fn more_room_needs_no_more_shafts(

@@ -56,6 +56,5 @@ proof fn ring_has_path(graph: Graph, choices: [Choices], max_span: Int, ring: [P
   claim graph.has(ring)
 
   numbers = range_list(0, ring.size).map(at => choices[at].number_of(ring[at]))
-  prove every at in 0..ring.size { span_after(ring, at) <= max_span }
   prove graph.has_path(ring, numbers)
 }

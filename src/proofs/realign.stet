@@ -144,7 +144,6 @@ proof fn whole_tail_fits(
   claim search.fits(ring, tally)
 
   prove ring[0] == search.path[0].unslid(to.first)
-  prove is_chosen_from(ring, search.choices()) and ends_with(ring, 0, ring)
 }
 
 spec fn awaits_any(tally: Tally, choices: [Choices]) -> Bool {

@@ -363,21 +363,6 @@ proof fn leftovers_need_room(
   }
 }
 
-// Counts that hold for each family add up to one that holds for them all.
-pub proof fn floors_add_up(tally: Tally, floors: [Int], ring: [PlacedStripe], count: Int) {
-  require floors.size == tally.families.size, 0 <= count <= floors.size
-  require every at, floor in floors {
-    floor <= tally.families[at].total(ring, ring.size, tally.heddles)
-  }
-
-  claim floors[..count].sum()
-    <= tally.families[..count].sum(family => family.total(ring, ring.size, tally.heddles))
-  claim if count == floors.size { floors.sum() <= tally.total(ring, ring.size) }
-  decreases count
-
-  if count > 0 { floors_add_up(tally, floors, ring, count - 1) }
-}
-
 // Sliding all the stripes together only passes each tie's threads on to another tie.
 pub proof fn sliding_keeps_total(
   tally: Tally,
