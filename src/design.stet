@@ -12,7 +12,7 @@ import ./fitting { Fitting }
 import ./multiples
 import ./spans
 import ./steps
-import ./stripe { PlacedStripe, Stripe, is_arrangement_of }
+import ./stripe { PlacedStripe, Stripe, is_arrangement_of, starts_at_first_pick }
 import ./tally { Tally, family_shafts, like_threads, tied_at }
 import ./threading { Heddles, Threading, is_threaded_for, unlimited }
 import ./treadling { Treadling, give_shafts_one_foot }
@@ -48,6 +48,10 @@ pub type Design {
     some(treadles) => @treadling is some(treadling) and treadling.tie_up.size <= treadles
     none => @treadling is none
   }
+
+  // The first pick ties the first thread. A tied thread is up in a sateen, and otherwise down.
+  claim starts_at_first_pick(@stripes)
+  claim @cloth.threads[0][0] == (@stripes[0].stripe.kind == :sateen)
 
 // Stripes are given by their positions, from 0.
 pub type Rejection =

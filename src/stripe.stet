@@ -127,6 +127,11 @@ pub spec fn is_arrangement_of(placed: [PlacedStripe], stripes: [Stripe]) -> Bool
   }
 }
 
+// Whether pick 0 ties the first stripe's first thread.
+pub spec fn starts_at_first_pick(placed: [PlacedStripe]) -> Bool {
+  placed.size > 0 and placed[0].first_tie == 0
+}
+
 // Which of the stripe's threads are raised over one pick.
 pub spec fn PlacedStripe.row(self, pick: Int) -> List<Bool> {
   opaque

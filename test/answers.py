@@ -47,6 +47,12 @@ def check_limits(draft, shafts, max_span, heddles):
     assert all(len(load) <= heddles and len({threads[at] for at in load}) == 1 for load in loads)
 
 
+def check_first_pick(draft):
+    sections = {part.split()[0]: part.splitlines()[1:] for part in draft.split("\n\n")}
+    _, _, weave, *_, first_tie = sections["Stripes"][1].split()
+    assert (first_tie, sections["Cloth,"][0][1]) == ("1", "#" if weave == "sateen" else ".")
+
+
 def answer(shafts, max_span, heddles, stripes):
     """All that the command prints, once that has been checked against the rules."""
     print(shafts, max_span, heddles, len(stripes), *stripes[:8], flush=True)
@@ -74,6 +80,7 @@ def answer(shafts, max_span, heddles, stripes):
 
     assert result.code == 0, result.err
     check_limits(result.out, shafts, max_span, heddles)
+    check_first_pick(result.out)
     notice = f"satin: realigned to fit the heddles: {usual} shafts"
     if result.out.splitlines()[:-1] == roomy.out.splitlines()[:-1]:
         assert result.err == ""

@@ -51,7 +51,7 @@ def check_ranking(draft, stripes):
 def check_stripes(draft, stripes, threads):
     """Each stripe is woven as its line in the table says, and has the rank of its step."""
     lines = section(draft, "Stripes")[1:]
-    assert len(lines) == len(stripes)
+    assert len(lines) == len(stripes) and lines[0].endswith(" pick 1")
     start = 0
     for (kind, repeat, width), line in zip(stripes, lines):
         _, extent, weave, size, step, rank, _, first_tie = line.split()
