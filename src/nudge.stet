@@ -5,7 +5,7 @@
 import random
 import ./align { Graph }
 import ./budget { Budget, OverBudget }
-import ./stripe { PlacedStripe, Stripe, is_arrangement_of }
+import ./stripe { PlacedStripe, Stripe, begun_at_first_tie, is_arrangement_of }
 import ./tally { Tally }
 import ./threading { Heddles }
 
@@ -53,7 +53,11 @@ pub fn toward_fewer_shafts(
   var nudger = Nudger { graph, tally, family_of, rng: random.new(1), budget: Budget(work) }
   var best = nudger.warp_of(ring)
   nudger.improve(edit best, floors, goal) catch OverBudget {} {}
-  List.filled_by(ring.size, at => graph.layers[at].value[best.numbers[at]].placed)
+
+  // The first stripe may have moved like any other.
+  begun_at_first_tie(
+    List.filled_by(ring.size, at => graph.layers[at].value[best.numbers[at]].placed)
+  )
 }
 
 fn Nudger.warp_of(self, ring: [PlacedStripe]) -> Warp {

@@ -16,7 +16,7 @@ fn nudged(
   usual = align.arrange(stripes, max_span) else panic("the span limit is too low")
   floors = tally.families.map(family => family.least(heddles))
   ring = toward_fewer_shafts(usual, graph, tally, floors, shafts, work)
-  expect borders.longest_span(ring) <= max_span
+  expect borders.longest_span(ring) <= max_span and ring[0].first_tie == 0
   (ring, tally.shafts_for(ring))
 }
 

@@ -132,6 +132,17 @@ pub spec fn starts_at_first_pick(placed: [PlacedStripe]) -> Bool {
   placed.size > 0 and placed[0].first_tie == 0
 }
 
+// The same cloth, begun at the first pick that ties its first thread.
+pub fn begun_at_first_tie(ring: [PlacedStripe]) -> List<PlacedStripe> {
+  require ring.size > 0
+  claim starts_at_first_pick(result)
+
+  ring.map(placed => PlacedStripe {
+    ..placed,
+    first_tie: (placed.first_tie - ring[0].first_tie).floor_mod(placed.stripe.repeat),
+  })
+}
+
 // Which of the stripe's threads are raised over one pick.
 pub spec fn PlacedStripe.row(self, pick: Int) -> List<Bool> {
   opaque

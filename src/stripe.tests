@@ -1,3 +1,6 @@
+import ./cloth { Cloth }
+import ./samples
+
 test "a stripe names its weave, repeat and width" {
   expect parse("satin:8:16") == Stripe { kind: :satin, repeat: 8, width: 16 }
   expect parse("sateen:5:7") == Stripe { kind: :sateen, repeat: 5, width: 7 }
@@ -24,4 +27,15 @@ test "each mistake is named" {
 
 test "no text crashes the parser" (text: Text) {
   _ = parse(text) catch _ { return }
+}
+
+test "beginning at the first tie moves the earlier picks to the end" {
+  start = each(0..5)
+  ring = [
+    samples.placed("sateen:5:6", 2, first_tie: start),
+    samples.placed("plain:3", 1, first_tie: each(0..2)),
+    samples.placed("twill:3:4", 1, first_tie: each(0..3)),
+  ]
+  expect Cloth.of(begun_at_first_tie(ring)).threads
+    == Cloth.of(ring).threads.map(thread => thread[start..] + thread[..start])
 }
