@@ -8,7 +8,7 @@ part graph, realign, proofs/align, proofs/graph, proofs/realign
 import ./borders { are_within, border_span, span_after }
 import ./budget { Budget, check_memory }
 import ./multiples
-import ./stripe { PlacedStripe, Stripe, is_arrangement_of }
+import ./stripe { PlacedStripe, Stripe, is_arrangement_of, starts_at_first_pick }
 import ./tally { Tally, is_slid, sliding_keeps_total }
 
 // A step that a stripe may use. The best rank is 0.
@@ -44,7 +44,10 @@ pub spec fn nothing_fits(stripes: [Stripe], max_span: Int) -> Bool {
 // The best arrangement in which no span across a border is over the limit, if there is one.
 pub fn arrange(stripes: [Stripe], max_span: Int) -> List<PlacedStripe>? {
   require stripes.size > 0
-  claim if result is some(placed) { fits(placed, stripes, max_span) }
+  claim if result is some(placed) {
+    fits(placed, stripes, max_span) and starts_at_first_pick(placed)
+  }
+
   claim if result is none { nothing_fits(stripes, max_span) }
 
   // The top-ranked steps usually fit. Nothing can beat them then, and they're far fewer to search.
@@ -89,6 +92,7 @@ fn Choices.no_routes(self) -> List<Route?> { List.filled(@candidates.size * @str
 
 fn best_ring(choices: [Choices], max_span: Int) -> Ring? {
   claim if result is some(ring) { is_ring_of(ring.stripes, choices, max_span) }
+  claim if result is some(ring) { starts_at_first_pick(ring.stripes) }
   claim if result is none {
     every stripes: List<PlacedStripe> { not is_ring_of(stripes, choices, max_span) }
   }
@@ -101,6 +105,8 @@ fn best_ring(choices: [Choices], max_span: Int) -> Ring? {
   starts = List.filled_by(path[0].candidates.size, candidate => path[0].number(candidate, 0))
   limit: ProofOnly<Int> = proof_only(max_span)
   rings = starts.filter_map(start => ring_from(start, path, joins, limit))
+  prove every start in starts { start % path[0].stripe.repeat == 0 }
+  prove every ring in rings { starts_at_first_pick(ring.stripes) }
   prove path[..joins.size] == choices
   prove if rings.is_empty() {
     every start in starts { ring_from(start, path, joins, limit) is none }
@@ -163,6 +169,7 @@ fn ring_from(
 ) -> Ring? {
   proved require is_joined_path(path, joins, max_span)
   claim if result is some(ring) { is_ring_of(ring.stripes, path[..joins.size], max_span) }
+  claim if result is some(ring) { ring.stripes[0] == path[0].placement(start) }
   claim start < path[0].count() and every stripes: List<PlacedStripe> {
     if is_ring_of(stripes, path[..joins.size], max_span)
         and stripes[0] == path[0].placement(start) {

@@ -2,7 +2,7 @@
 part proofs/cloth
 
 import ./multiples
-import ./stripe { PlacedStripe, Stripe, ties_carry_on }
+import ./stripe { PlacedStripe, Stripe, starts_at_first_pick, ties_carry_on }
 import ./weave { each_row_has_one_binding_point, is_binding_point }
 
 const addressable_bytes = 1 << 48

@@ -4,8 +4,8 @@ part proofs/rejections, proofs/shafts, proofs/treadles
 import ./align
 import ./borders
 import ./cloth {
-  Cloth, TooLarge, common_repeat, has_stripe, holds_whole_repeats, is_common_repeat, is_woven_from,
-  threads_before,
+  Cloth, TooLarge, common_repeat, first_pick_ties_first_thread, has_stripe, holds_whole_repeats,
+  is_common_repeat, is_woven_from, threads_before,
 }
 import ./feet { Foot, are_feet_for, is_treadle_count, keep_repeats_together, treadle_count }
 import ./fitting { Fitting }
@@ -229,6 +229,7 @@ pub fn Design.solve(stripes: [Stripe], limits: Limits) -> Design {
 
   prove placed.map(chosen => chosen.stripe) == stripes
   cloth = Cloth.of(placed)
+  proof first_pick_ties_first_thread(cloth, placed)
   threading = Threading.of(cloth, limits.heddles)
   var treadling: Treadling? = none
   if chosen_feet is some(chosen) {
@@ -293,10 +294,11 @@ fn within_shafts(
   limits: Limits,
 ) -> (List<PlacedStripe>, Realignment?) {
   require stripes.size > 0
-  proved require align.fits(usual, stripes, limits.max_span)
+  proved require align.fits(usual, stripes, limits.max_span), starts_at_first_pick(usual)
   claim if fails Rejection(why) { why.is_true_of(stripes, limits) }
   claim if succeeds {
     align.fits(result.0, stripes, limits.max_span)
+      and starts_at_first_pick(result.0)
       and needs_at_most(result.0, stripes, limits.heddles, limits.shafts)
       and (result.1 is none) == (result.0 == usual)
   }

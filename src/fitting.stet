@@ -5,7 +5,7 @@ import ./borders
 import ./budget { Budget, OverBudget }
 import ./floors
 import ./nudge
-import ./stripe { PlacedStripe, Stripe }
+import ./stripe { PlacedStripe, Stripe, starts_at_first_pick }
 import ./tally { Tally }
 
 // Together these take about five seconds, which leaves a margin below the ten that are promised.
@@ -28,6 +28,7 @@ pub type Fitting {
 }
   claim @stripes.size > 0 and @tally.is_for(@stripes)
   claim align.fits(@ring, @stripes, @max_span) and @shafts == @tally.total(@ring, @ring.size)
+  claim starts_at_first_pick(@ring)
   claim align.need_more_shafts(@stripes, @max_span, @tally, @least - 1)
 
 // An arrangement that keeps the span limit, if one is quick to find. The usual one can take
@@ -35,7 +36,9 @@ pub type Fitting {
 pub fn any_within_span(stripes: [Stripe], max_span: Int, tally: Tally) -> List<PlacedStripe>? {
   require stripes.size > 0
   proved require tally.is_for(stripes)
-  claim if result is some(ring) { align.fits(ring, stripes, max_span) }
+  claim if result is some(ring) {
+    align.fits(ring, stripes, max_span) and starts_at_first_pick(ring)
+  }
 
   var budget = Budget(start_work)
   align.arrange_within(stripes, max_span, tally, Int.max_value(), edit budget) catch OverBudget {} {
@@ -52,7 +55,9 @@ pub fn Fitting.of(
   loom_shafts: Int,
 ) -> Fitting {
   require stripes.size > 0
-  proved require tally.is_for(stripes), align.fits(start, stripes, max_span)
+  proved require tally.is_for(stripes),
+    align.fits(start, stripes, max_span),
+    starts_at_first_pick(start)
   claim result.stripes == stripes and result.max_span == max_span and result.tally == tally
   claim result.least >= tally.least()
 

@@ -5,7 +5,9 @@
 import random
 import ./align { Graph }
 import ./budget { Budget, OverBudget }
-import ./stripe { PlacedStripe, Stripe, begun_at_first_tie, is_arrangement_of }
+import ./stripe {
+  PlacedStripe, Stripe, begun_at_first_tie, is_arrangement_of, starts_at_first_pick,
+}
 import ./tally { Tally }
 import ./threading { Heddles }
 
@@ -42,6 +44,7 @@ pub fn toward_fewer_shafts(
   work: Int,
 ) -> List<PlacedStripe> {
   require goal >= floors.sum()
+  claim starts_at_first_pick(result)
   claim result.size == ring.size and every stripes: List<Stripe> {
     if graph.is_for(stripes) and stripes.size == ring.size { is_arrangement_of(result, stripes) }
   }

@@ -50,7 +50,9 @@ pub fn arrange_within(
   require stripes.size > 0
   proved require tally.is_for(stripes)
   claim if succeeds and result is some(placed) {
-    fits(placed, stripes, max_span) and tally.total(placed, placed.size) <= shafts
+    fits(placed, stripes, max_span)
+      and tally.total(placed, placed.size) <= shafts
+      and starts_at_first_pick(placed)
   }
 
   claim if succeeds and result is none { need_more_shafts(stripes, max_span, tally, shafts) }
@@ -123,7 +125,7 @@ fn pay_for_joins(left: Choices, right: Choices, edit budget: Budget) {
 
 fn Search.best_ring(self, tally: Tally, edit budget: Budget) -> List<PlacedStripe>? {
   proved require awaits_any(tally, @choices())
-  claim if succeeds and result is some(ring) { @fits(ring, tally) }
+  claim if succeeds and result is some(ring) { @fits(ring, tally) and starts_at_first_pick(ring) }
   claim if succeeds and result is none {
     every ring: List<PlacedStripe> { not @starts_before(ring, @routes.size, tally) }
   }

@@ -141,7 +141,7 @@ proof fn whole_tail_fits(
     ends_with(ring, 1, tail.stripes.items())
   require search.can_end(tail.position, to.number), search.is_step(tail.position, to)
   require search.is_tail(to, ring, tally), to.at == 0, awaits_any(tally, search.choices())
-  claim search.fits(ring, tally)
+  claim search.fits(ring, tally) and starts_at_first_pick(ring)
 
   prove ring[0] == search.path[0].unslid(to.first)
 }
