@@ -592,6 +592,241 @@ test "a draft says so if the heddles only slid a stripe" with scenarios {
   })
 }
 
+test "a realigned draft's tie-up starts at pick 1" with scenarios {
+  expected = """
+    Steps, best scatter first
+    repeat  rank  nearest ties  steps
+         5     1          2.24  2 3
+
+    Stripes
+    stripe  threads  weave  repeat  step  rank  first tie
+         1  1-3      plain       2     1     -  pick 1
+         2  4-8      satin       5     2     1  pick 1
+         3  9-11     plain       2     1     -  pick 2
+         4  12-16    satin       5     2     1  pick 1
+
+    Cloth, 16 threads by 10 picks (# thread up, . thread down, | stripe border)
+    |. # .|. # # # #|# . #|. # # # #|
+    |# . #|# # # . #|. # .|# # # . #|
+    |. # .|# . # # #|# . #|# . # # #|
+    |# . #|# # # # .|. # .|# # # # .|
+    |. # .|# # . # #|# . #|# # . # #|
+    |# . #|. # # # #|. # .|. # # # #|
+    |. # .|# # # . #|# . #|# # # . #|
+    |# . #|# . # # #|. # .|# . # # #|
+    |. # .|# # # # .|# . #|# # # # .|
+    |# . #|# # . # #|. # .|# # . # #|
+
+    Shafts
+    shaft  threads
+        1  1 3 10
+        2  2 9 11
+        3  4 12
+        4  5 13
+        5  6 14
+        6  7 15
+        7  8 16
+
+    Tie-up
+    treadle  foot   shafts up
+          1  left   2
+          2  left   1
+          3  right  4 5 6 7
+          4  right  3 4 5 7
+          5  right  3 5 6 7
+          6  right  3 4 5 6
+          7  right  3 4 6 7
+
+    Treadling
+    pick  treadles
+       1  1 3
+       2  2 4
+       3  1 5
+       4  2 6
+       5  1 7
+       6  2 3
+       7  1 4
+       8  2 5
+       9  1 6
+      10  2 7
+
+    Uses 7 of 7 shafts and 7 of 7 treadles. The longest loose span is 5, and the limit is 5.
+
+    """
+  notice = "satin: realigned to fit the heddles: the usual design needs 8 shafts\n"
+  command = "--shafts 7 --max-span 5 --heddles 3 --treadles 7 plain:3 satin:5:5 plain:3 satin:5:5"
+  with_tool(() => {
+    expect run_command(command) == CommandResult { stdout: expected, stderr: notice }
+  })
+}
+
+test "a realigned draft's lift plan starts at pick 1" with scenarios {
+  expected = """
+    Stripes
+    stripe  threads  weave  repeat  step  rank  first tie
+         1  1-6      twill       4     1     -  pick 1
+         2  7-9      plain       2     1     -  pick 1
+         3  10-15    twill       4     1     -  pick 3
+         4  16-18    plain       2     1     -  pick 2
+
+    Cloth, 18 threads by 4 picks (# thread up, . thread down, | stripe border)
+    |. # # # . #|. # .|# # . # # #|# . #|
+    |# . # # # .|# . #|# # # . # #|. # .|
+    |# # . # # #|. # .|. # # # . #|# . #|
+    |# # # . # #|# . #|# . # # # .|. # .|
+
+    Shafts
+    shaft  threads
+        1  1 5 12
+        2  2 6 13
+        3  3 10 14
+        4  4 11 15
+        5  7 9 17
+        6  8 16 18
+
+    Lift plan
+    pick  shafts up
+       1  2 3 4 6
+       2  1 3 4 5
+       3  1 2 4 6
+       4  1 2 3 5
+
+    Uses 6 of 6 shafts. The longest loose span is 4, and the limit is 4.
+
+    """
+  notice = "satin: realigned to fit the heddles: the usual design needs 7 shafts\n"
+  command = "--shafts 6 --max-span 4 --heddles 3 --lift-plan twill:4:6 plain:3 twill:4:6 plain:3"
+  with_tool(() => {
+    expect run_command(command) == CommandResult { stdout: expected, stderr: notice }
+  })
+}
+
+test "a realigned draft that's saved starts at pick 1" with scenarios {
+  expected = """
+    Steps, best scatter first
+    repeat  rank  nearest ties  steps
+         5     1          2.24  2 3
+
+    Stripes
+    stripe  threads  weave   repeat  step  rank  first tie
+         1  1-4      twill        3     1     -  pick 1
+         2  5-9      sateen       5     2     1  pick 1
+         3  10-13    twill        3     1     -  pick 2
+         4  14-18    sateen       5     2     1  pick 1
+
+    Cloth, 18 threads by 15 picks (# thread up, . thread down, | stripe border)
+    |. # # .|# . . . .|# # . #|# . . . .|
+    |# . # #|. . . # .|. # # .|. . . # .|
+    |# # . #|. # . . .|# . # #|. # . . .|
+    |. # # .|. . . . #|# # . #|. . . . #|
+    |# . # #|. . # . .|. # # .|. . # . .|
+    |# # . #|# . . . .|# . # #|# . . . .|
+    |. # # .|. . . # .|# # . #|. . . # .|
+    |# . # #|. # . . .|. # # .|. # . . .|
+    |# # . #|. . . . #|# . # #|. . . . #|
+    |. # # .|. . # . .|# # . #|. . # . .|
+    |# . # #|# . . . .|. # # .|# . . . .|
+    |# # . #|. . . # .|# . # #|. . . # .|
+    |. # # .|. # . . .|# # . #|. # . . .|
+    |# . # #|. . . . #|. # # .|. . . . #|
+    |# # . #|. . # . .|# . # #|. . # . .|
+
+    Shafts
+    shaft  threads
+        1  1 4 12
+        2  2 10 13
+        3  3 11
+        4  5 14
+        5  6 15
+        6  7 16
+        7  8 17
+        8  9 18
+
+    Tie-up
+    treadle  foot   shafts up
+          1  left   2 3
+          2  left   1 3
+          3  left   1 2
+          4  right  4
+          5  right  7
+          6  right  5
+          7  right  8
+          8  right  6
+
+    Treadling
+    pick  treadles
+       1  1 4
+       2  2 5
+       3  3 6
+       4  1 7
+       5  2 8
+       6  3 4
+       7  1 5
+       8  2 6
+       9  3 7
+      10  1 8
+      11  2 4
+      12  3 5
+      13  1 6
+      14  2 7
+      15  3 8
+
+    Uses 8 of 8 shafts and 8 of 8 treadles. The longest loose span is 5, and the limit is 5.
+
+    """
+  notice = "satin: realigned to fit the heddles: the usual design needs 9 shafts\n"
+  command = "--shafts 8 --max-span 5 --heddles 3 --treadles 8 --wif cloth.wif "
+    + "twill:3:4 sateen:5:5 twill:3:4 sateen:5:5"
+  with_tool(() => {
+    expect run_command(command) == CommandResult { stdout: expected, stderr: notice }
+  })
+}
+
+test "a realigned draft with leftovers in every stripe starts at pick 1" with scenarios {
+  expected = """
+    Steps, best scatter first
+    repeat  rank  nearest ties  steps
+         5     1          2.24  2 3
+
+    Stripes
+    stripe  threads  weave  repeat  step  rank  first tie
+         1  1-6      satin       5     2     1  pick 1
+         2  7-9      plain       2     1     -  pick 2
+         3  10-15    satin       5     2     1  pick 5
+         4  16-18    plain       2     1     -  pick 1
+
+    Cloth, 18 threads by 10 picks (# thread up, . thread down, | stripe border)
+    |. # # # # .|# . #|# # # . # #|. # .|
+    |# # # . # #|. # .|# . # # # #|# . #|
+    |# . # # # #|# . #|# # # # . #|. # .|
+    |# # # # . #|. # .|# # . # # #|# . #|
+    |# # . # # #|# . #|. # # # # .|. # .|
+    |. # # # # .|. # .|# # # . # #|# . #|
+    |# # # . # #|# . #|# . # # # #|. # .|
+    |# . # # # #|. # .|# # # # . #|# . #|
+    |# # # # . #|# . #|# # . # # #|. # .|
+    |# # . # # #|. # .|. # # # # .|# . #|
+
+    Shafts
+    shaft  threads
+        1  1 6 13
+        2  2 14
+        3  3 10 15
+        4  4 11
+        5  5 12
+        6  7 9 17
+        7  8 16 18
+
+    Uses 7 of 7 shafts. The longest loose span is 5, and the limit is 5.
+
+    """
+  notice = "satin: realigned to fit the heddles: the usual design needs 9 shafts\n"
+  command = "--shafts 7 --max-span 5 --heddles 3 satin:5:6 plain:3 satin:5:6 plain:3"
+  with_tool(() => {
+    expect run_command(command) == CommandResult { stdout: expected, stderr: notice }
+  })
+}
+
 fn rejection(reason: Str) -> CommandResult {
   CommandResult { exit_code: 1, stderr: "satin: rejected: {reason}\n" }
 }
