@@ -37,6 +37,7 @@ pub spec fn is_too_large(stripes: [Stripe]) -> Bool {
 // have more cells than any memory could hold.
 pub fn common_repeat(stripes: [Stripe]) -> Size {
   claim if succeeds { is_common_repeat(result, stripes) }
+  claim if succeeds { stripes.sum(stripe => stripe.width) <= 1 << 48 }
   claim if fails { is_too_large(stripes) }
 
   var picks = 1, threads = 0

@@ -123,6 +123,21 @@ pub spec fn Rejection.is_true_of(self, stripes: [Stripe], limits: Limits) -> Boo
   }
 }
 
+// Whether the usual arrangement needs just the shafts that the designer is told, and the loom has
+// fewer.
+pub spec fn Undecided.is_true_of(
+  self,
+  usual: [PlacedStripe],
+  stripes: [Stripe],
+  limits: Limits,
+) -> Bool {
+  @usual_shafts > limits.shafts and every draft: Draft {
+    if draft.stripes == usual and draft.weaves(stripes) and draft.threading.fills(limits.heddles) {
+      draft.threading.lifts.size == @usual_shafts
+    }
+  }
+}
+
 spec fn always_need(stripes: [Stripe], heddles: Int, shafts: Int) -> Bool {
   every draft: Draft {
     if draft.weaves(stripes) and draft.threading.fills(heddles) {
@@ -212,6 +227,24 @@ pub fn Design.solve(stripes: [Stripe], limits: Limits) -> Design {
 
   claim if fails Rejection(why) { why.is_true_of(stripes, limits) }
 
+  // A design is left undecided only if the usual one would overfill the loom, which takes a limit
+  // on the heddles.
+  claim if fails Undecided(why) {
+    align.arrange(stripes, limits.max_span) is some(usual)
+      and why.is_true_of(usual, stripes, limits)
+      and limits.heddles != unlimited
+  }
+
+  // So a design that fits gets its draft, unless it has to be realigned or its grid is too large.
+  claim every draft: Draft {
+    if draft.weaves(stripes)
+        and draft.keeps(limits)
+        and (limits.heddles == unlimited
+          or align.arrange(stripes, limits.max_span) == draft.stripes) {
+      succeeds or fails TooLarge
+    }
+  }
+
   // A grid is refused as too large only if no memory could hold it.
   claim every draft: Draft {
     if fails TooLarge and draft.weaves(stripes) {
@@ -296,6 +329,10 @@ fn within_shafts(
   require stripes.size > 0
   proved require align.fits(usual, stripes, limits.max_span), starts_at_first_pick(usual)
   claim if fails Rejection(why) { why.is_true_of(stripes, limits) }
+  claim if fails Undecided(why) {
+    why.is_true_of(usual, stripes, limits) and stripes.sum(stripe => stripe.width) > limits.heddles
+  }
+
   claim if succeeds {
     align.fits(result.0, stripes, limits.max_span)
       and starts_at_first_pick(result.0)

@@ -25,6 +25,9 @@ pub type Tally { pub readonly heddles: Heddles, pub readonly families: List<Fami
 pub fn Tally.of(stripes: [Stripe], heddles: Heddles) -> Tally {
   claim result.heddles == heddles and result.is_for(stripes)
 
+  // If one shaft could take every thread, no alignment changes the count.
+  claim if stripes.sum(stripe => stripe.width) <= heddles { result.is_settled() }
+
   kinds = Set.of(stripes.map(stripe => (stripe.kind.face, stripe.repeat))).keys()
   families = kinds.map(((face, repeat)) => Family.of(stripes, face, repeat, heddles))
   tally = Tally { heddles, families }
@@ -91,13 +94,28 @@ fn Family.of(stripes: [Stripe], face: Face, repeat: Repeat, heddles: Heddles) ->
         and result.total(ring, ring.size, heddles) == family_shafts(ring, face, repeat, heddles)
     }
   } by {
-    share_ignores_placement(ring, stripes, ring.size, face, repeat)
     whole_repeats_come_first(result, ring, heddles)
+  }
+
+  claim if stripes.sum(stripe => stripe.width) <= heddles { result.is_settled(heddles) } by {
+    one_shaft_has_room_for_all(stripes, face, repeat, heddles)
   }
 
   members = stripes.filter(stripe => stripe.kind.face == face and stripe.repeat == repeat)
   load = members.sum(stripe => stripe.width / repeat)
   waiting_stripes = members.count(stripe => stripe.width % repeat > 0)
+  prove every ring: List<PlacedStripe> {
+    if is_arrangement_of(ring, stripes) {
+      own = share(ring, ring.size, face, repeat)
+      own.repeats == load
+        and own.stripes_with_leftovers == waiting_stripes
+        and own.leftovers == members.sum(stripe => stripe.width % repeat)
+    }
+  } by {
+    share_ignores_placement(ring, stripes, ring.size, face, repeat)
+    prove stripes[..ring.size] == stripes
+  }
+
   Family {
     face,
     repeat,

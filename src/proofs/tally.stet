@@ -165,6 +165,28 @@ spec fn Family.follows(self, before: Family, placed: PlacedStripe, heddles: Hedd
   }
 }
 
+// If there's a heddle for every thread, a tie's first shaft has room for a leftover from each
+// stripe.
+proof fn one_shaft_has_room_for_all(
+  stripes: [Stripe],
+  face: Face,
+  repeat: Repeat,
+  heddles: Heddles,
+) {
+  spec members = stripes.filter(stripe => stripe.kind.face == face and stripe.repeat == repeat)
+  spec load = members.sum(stripe => stripe.width / repeat)
+  spec waiting = members.count(stripe => stripe.width % repeat > 0)
+
+  require stripes.sum(stripe => stripe.width) <= heddles
+
+  claim waiting <= (-load).floor_mod(heddles)
+
+  prove every stripe in members { 1 <= stripe.width / repeat < stripe.width }
+  prove waiting <= members.size <= load
+  prove load + members.size <= members.sum(stripe => stripe.width)
+  prove members.sum(stripe => stripe.width) <= stripes.sum(stripe => stripe.width)
+}
+
 proof fn a_repeat_has_each_tie_once(placed: PlacedStripe, threads: Int, tie: Int) {
   require 0 <= threads <= placed.stripe.repeat, 0 <= tie < placed.stripe.repeat
   claim tied_at(placed, threads, tie) == Int(placed.thread_tied_by(tie) < threads)
