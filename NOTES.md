@@ -1,7 +1,7 @@
 # Notes
 
 ## Open questions
-- The 10 seconds for realigning and "the same answer, however busy the computer" can't both hold on every computer. The same answer wins: the work is fixed, and took up to about seven seconds when it was measured. Is that enough of a margin for yours?
+None.
 
 ## Rules that must always hold
 1. Within a satin repeat, every row and every column has exactly one binding point.
@@ -17,6 +17,9 @@
 11. Threads that always rise together are parted only when their shaft is full. Without `--heddles`, no shaft is ever full.
 12. I'm told whenever the heddles change my cloth.
 13. Realigning never keeps me waiting for minutes, or uses up my memory.
+14. Every draft ties its first thread at pick 1.
+15. Every draft keeps all my limits.
+16. I'm left undecided only if the usual design would overfill my loom.
 
 ## Other rules
 - A stripe narrower than its repeat, such as `sateen:8:4`, is refused. Any greater width will do, whole repeats or not.
@@ -26,11 +29,12 @@
 - The steps 1 and the repeat less 1 make a twill, so they're neither ranked nor used for a satin.
 - A span's length is the number of yarns that it passes over or under, so a satin of 8 has spans of 7. A span of exactly the limit is allowed.
 - Distances take threads and picks to be equally spaced.
-- The grid has as many picks as the least common multiple of the repeats, and the first stripe's first thread is tied at pick 1.
+- The grid has as many picks as the least common multiple of the repeats.
 - Steps of equal scatter share a rank, and are listed from the smallest. The same command always gives the same design.
 - Shafts are numbered in the order that the threads first need them.
 - Threads fill the shafts from left to right, across all the stripes, and the loads aren't evened out. Fresh shafts count against the loom's.
 - `--heddles` changes the steps or the alignment only if the usual design would then need more shafts than the loom has. The best of those that fit is taken instead, or if that's too hard to find, any that fits. The feet and the treadling never change.
+- Where the 10 seconds for realigning and always giving the same answer can't both hold, as on a much slower computer, the same answer wins.
 - The line that says a draft is realigned comes after the file is saved, and before the draft is printed. It says that a better alignment may exist whenever the search for the best didn't end, even if the draft happens to be the best.
 - A rejection for shafts counts the fresh ones. Where the alignment could change the count, it gives the fewest within the span limit, even for a loom that's plainly too small, and that can take as long as realigning. It says "or more" only if the work runs out, or if no arrangement keeps the span limit.
 - A rejection names only the first fault found: a stripe's own weave, then the shafts, then the treadles, then the borders. The shafts come last if it takes a search to show that they're too few. One for a border gives the least limit that any arrangement keeps, whatever shafts that one needs, and names the first border that needs that limit however it's arranged. If there's none, it says "one of the borders".

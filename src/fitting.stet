@@ -8,7 +8,7 @@ import ./nudge
 import ./stripe { PlacedStripe, Stripe, starts_at_first_pick }
 import ./tally { Tally }
 
-// Together these take about five seconds, which leaves a margin below the ten that are promised.
+// Together these can take nearly all of the ten seconds that are promised.
 const start_work = 300_000_000
 const quick_search_work = 100_000_000
 const graph_work = 300_000_000
