@@ -105,9 +105,7 @@ fn best_ring(choices: [Choices], max_span: Int) -> Ring? {
   starts = List.filled_by(path[0].candidates.size, candidate => path[0].number(candidate, 0))
   limit: ProofOnly<Int> = proof_only(max_span)
   rings = starts.filter_map(start => ring_from(start, path, joins, limit))
-  prove every start in starts { start % path[0].stripe.repeat == 0 }
   prove every ring in rings { starts_at_first_pick(ring.stripes) }
-  prove path[..joins.size] == choices
   prove if rings.is_empty() {
     every start in starts { ring_from(start, path, joins, limit) is none }
   }
@@ -119,7 +117,6 @@ fn best_ring(choices: [Choices], max_span: Int) -> Ring? {
     slid = slid_to_first_pick(stripes, choices, max_span)
     candidate = path[0].candidate_of(slid[0])
     prove path[0].placement(starts[candidate]) == slid[0]
-    prove ring_from(starts[candidate], path, joins, limit) is not none
   }
 
   rings.min_by(ring => ring.cost)

@@ -74,7 +74,4 @@ pub proof fn thread_is_in_stripe(stripes: [PlacedStripe], count: Int, at: Int, i
 pub proof fn first_pick_ties_first_thread(cloth: Cloth, stripes: [PlacedStripe]) {
   require is_woven_from(cloth, stripes), starts_at_first_pick(stripes)
   claim cloth.threads[0][0] == (stripes[0].stripe.kind == :sateen)
-
-  prove has_stripe(cloth, stripes[0], 0)
-  prove stripes[0].rises(0, 0) == (stripes[0].stripe.kind == :sateen)
 }

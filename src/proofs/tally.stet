@@ -181,10 +181,8 @@ proof fn one_shaft_has_room_for_all(
 
   claim waiting <= (-load).floor_mod(heddles)
 
-  prove every stripe in members { 1 <= stripe.width / repeat < stripe.width }
   prove waiting <= members.size <= load
   prove load + members.size <= members.sum(stripe => stripe.width)
-  prove members.sum(stripe => stripe.width) <= stripes.sum(stripe => stripe.width)
 }
 
 proof fn a_repeat_has_each_tie_once(placed: PlacedStripe, threads: Int, tie: Int) {
