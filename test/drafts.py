@@ -2,25 +2,13 @@
 """Checks the spec's rules on what the built program prints, for random and for large designs."""
 import functools
 import math
-import os
 import random
 import re
-import subprocess
 
+from checks import check_first_pick, check_shafts, check_spans
+from program import Draft, run
 
-def run(stripes, shafts, max_span):
-    words = [f"plain:{w}" if kind == "plain" else f"{kind}:{n}:{w}" for kind, n, w in stripes]
-    command = [os.environ["PROGRAM"], f"--shafts={shafts}", f"--max-span={max_span}", *words]
-    return subprocess.run(command, capture_output=True, text=True, timeout=120)
-
-
-def section(draft, title):
-    [found] = [part for part in draft.split("\n\n") if part.startswith(title)]
-    return found.splitlines()[1:]
-
-
-def longest_span(yarn):
-    return max(len(span) for span in re.findall(r"#+|\.+", yarn * 2))
+SHAFTS = 200
 
 
 @functools.cache
@@ -42,63 +30,52 @@ def true_ranking(repeat):
 def check_ranking(draft, stripes):
     repeats = dict.fromkeys(repeat for kind, repeat, _ in stripes if kind in ("satin", "sateen"))
     if not repeats:
-        assert "Steps" not in draft
+        assert "Steps" not in draft.sections
         return
-    printed = [row.split() for row in section(draft, "Steps")[1:]]
-    assert printed == [row for repeat in repeats for row in true_ranking(repeat)]
+    assert draft.rows("Steps") == [row for repeat in repeats for row in true_ranking(repeat)]
 
 
-def check_stripes(draft, stripes, threads):
+def check_stripes(draft, stripes):
     """Each stripe is woven as its line in the table says, and has the rank of its step."""
-    lines = section(draft, "Stripes")[1:]
-    assert len(lines) == len(stripes) and lines[0].endswith(" pick 1")
     start = 0
-    for (kind, repeat, width), line in zip(stripes, lines):
-        _, extent, weave, size, step, rank, _, first_tie = line.split()
+    for (kind, repeat, width), line in zip(stripes, draft.rows("Stripes"), strict=True):
+        _, extent, weave, size, step, rank, _, first_tie = line
         assert (extent, weave, size) == (f"{start + 1}-{start + width}", kind, str(repeat))
         tied, loose = "#." if kind == "sateen" else ".#"
         ties = [(int(first_tie) - 1 + int(step) * at) % repeat for at in range(width)]
         assert sorted(ties[:repeat]) == list(range(repeat))
-        for tie, thread in zip(ties, threads[start:start + width]):
+        for tie, thread in zip(ties, draft.threads[start:start + width]):
             unit = loose * tie + tied + loose * (repeat - tie - 1)
             assert thread == unit * (len(thread) // repeat)
         if kind in ("satin", "sateen"):
-            ranks = [row.split() for row in section(draft, "Steps")[1:]]
+            ranks = draft.rows("Steps")
             assert [row[1] for row in ranks if row[0] == size and step in row[3:]] == [rank]
         else:
             assert (step, rank) == ("1", "-")
         start += width
-    assert start == len(threads)
+    assert start == len(draft.threads)
 
 
-def check_draft(result, stripes, shafts, max_span):
-    assert result.returncode == 0, result.stderr
-    draft = result.stdout
-    picks = [line[1::2] for line in section(draft, "Cloth")]
-    threads = ["".join(cells) for cells in zip(*picks)]
-    assert len(picks) == math.lcm(*(repeat for _, repeat, _ in stripes))
+def check_draft(draft, stripes, max_span):
+    assert len(draft.picks) == math.lcm(*(repeat for _, repeat, _ in stripes))
     check_ranking(draft, stripes)
-    check_stripes(draft, stripes, threads)
-
-    groups = [[int(word) - 1 for word in line.split()[1:]] for line in section(draft, "Shafts")[1:]]
-    assert sorted(at for group in groups for at in group) == list(range(len(threads)))
-    assert all(threads[at] == threads[group[0]] for group in groups for at in group)
-    assert len(groups) == len(set(threads)) <= shafts
-
-    span = max(longest_span(yarn) for yarn in set(picks + threads))
-    assert span <= max_span
-    assert f"Uses {len(groups)} of {shafts} shafts. The longest loose span is {span}," in draft
+    check_stripes(draft, stripes)
+    check_first_pick(draft)
+    check_shafts(draft, SHAFTS)
+    assert draft.summary.startswith(f"Uses {len(set(draft.threads))} of {SHAFTS} shafts. ")
+    check_spans(draft, max_span)
 
 
 def check_at_tightest_limit(stripes):
+    words = [f"plain:{w}" if kind == "plain" else f"{kind}:{n}:{w}" for kind, n, w in stripes]
     max_span = max(repeat for _, repeat, _ in stripes) - 1
-    result = run(stripes, 200, max_span)
-    if needed := re.search(r"at best, a loose span of (\d+)", result.stderr):
+    result = run(words, shafts=SHAFTS, max_span=max_span)
+    if needed := re.search(r"at best, a loose span of (\d+)", result.err):
         max_span = int(needed[1])
-        refused = run(stripes, 200, max_span - 1)
-        assert (refused.returncode, refused.stdout) == (1, "")
-        result = run(stripes, 200, max_span)
-    check_draft(result, stripes, 200, max_span)
+        refused = run(words, shafts=SHAFTS, max_span=max_span - 1)
+        assert (refused.code, refused.out) == (1, "")
+        result = run(words, shafts=SHAFTS, max_span=max_span)
+    check_draft(Draft(result), stripes, max_span)
 
 
 def random_stripe(rng):

@@ -1,10 +1,10 @@
 #!/usr/bin/env python3
 """Checks that nearly full looms get their right answers."""
-import hashlib
 import random
 import re
 
 from answers import answer
+from checks import check_digest
 
 damask = ["satin:8:25", "sateen:8:25"] * 32
 first_answer = answer(16, 7, 100, damask)
@@ -29,7 +29,10 @@ for _ in range(30):
     heddle_count = width * pairs // repeat - rng.randrange(pairs // 4)
     assert " shafts, and" in answer(5, repeat + 2, heddle_count, pair * pairs)
 
-# A search that takes nearly two seconds still ends, with the draft that it has always given.
+# A long search for the best still ends, within `search_work` in src/fitting.stet. The digest is of
+# all that's printed on standard output, so this makes it again:
+#   tmp/main --shafts 17 --max-span 57 --heddles 209 \
+#     $(yes satin:8:38 sateen:8:16 | head -44) | md5sum
 draft, notice = answer(17, 57, 209, ["satin:8:38", "sateen:8:16"] * 44).split("satin: ")
-assert hashlib.md5(draft.encode()).hexdigest() == "0509a2ecb9e4b41ea7b72666732ab645"
+check_digest(draft, "0509a2ecb9e4b41ea7b72666732ab645")
 assert "better" not in notice

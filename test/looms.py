@@ -1,45 +1,28 @@
 #!/usr/bin/env python3
 """Weaves from what the built program prints and saves, as a weaver would, and compares the grid."""
 import collections
+import functools
 import itertools
 import os
 import random
-import subprocess
+
+from checks import check_weaves, realigned_line
+from program import SAVE, WIF_FILE, Draft, run
+
+# These limits are too large to get in any design's way.
+run_roomy = functools.partial(run, shafts=100_000, max_span=200)
 
 
-def run(stripes, *options, shafts=100_000):
-    command = [os.environ["PROGRAM"], f"--shafts={shafts}", "--max-span=200", *options, *stripes]
-    return subprocess.run(command, capture_output=True, text=True, timeout=120)
+def check_same(draft, other, titles):
+    assert all(draft.sections[title] == other.sections[title] for title in titles)
 
 
-def sections_of(result):
-    """Each section's lines, by the first word of its title."""
-    assert result.returncode == 0, result.stderr
-    return {part.split()[0]: part.splitlines()[1:] for part in result.stdout.split("\n\n")}
-
-
-def table(lines, skip=0):
-    """Each row's list of numbers, by the number that it starts with."""
-    rows = [line.split() for line in lines[1:]]
-    assert [int(row[0]) for row in rows] == list(range(1, len(rows) + 1))
-    return {int(row[0]): [int(word) for word in row[1 + skip:]] for row in rows}
-
-
-def wif_lists(name):
-    with open("cloth.wif") as file:
-        lines = file.read().split(f"[{name}]\n")[1].split("[")[0].splitlines()
-    pairs = [line.split("=") for line in lines]
-    return {int(key): [int(word) for word in value.split(",")] for key, value in pairs}
-
-
-def check_weaves(draft, plain, lifts):
-    """The design is the one that's given with no options, and these lifts weave its grid."""
-    assert all(draft[title] == lines for title, lines in plain.items())
-    threading = {at: [shaft] for shaft, threads in table(draft["Shafts"]).items() for at in threads}
-    assert wif_lists("THREADING") == threading
-    shafts = [threading[at][0] for at in sorted(threading)]
-    woven = ["".join("#" if shaft in up else "." for shaft in shafts) for up in map(set, lifts)]
-    assert woven == [line[1::2] for line in draft["Cloth,"]]
+def woven_draft(stripes, bare, loom):
+    """The draft for one kind of loom. It has to weave, and only add to the one with no options."""
+    draft = Draft(run_roomy(stripes, loom, SAVE))
+    check_same(draft, bare, bare.sections)
+    check_weaves(draft)
+    return draft
 
 
 def treadled(lifts, shafts_by_foot):
@@ -52,13 +35,13 @@ def treadled(lifts, shafts_by_foot):
     return list(numbers), treadling
 
 
-def all_ways(plain, lifts):
+def all_ways(bare, lifts):
     """One foot's treadling and then every split's, in the order that ties are settled."""
-    threads_by_shaft = table(plain["Shafts"])
+    threads_by_shaft = bare.table("Shafts")
     shaft_of = {at: shaft for shaft, threads in threads_by_shaft.items() for at in threads}
     groups = []  # The shafts of the stripes that have to go to one foot.
-    for line in plain["Stripes"][1:]:
-        first, last = map(int, line.split()[1].split("-"))
+    for row in bare.rows("Stripes"):
+        first, last = map(int, row[1].split("-"))
         shafts = {shaft_of[at] for at in range(first, last + 1)}
         if shafts not in groups:
             assert all(shafts.isdisjoint(group) for group in groups)
@@ -71,85 +54,70 @@ def all_ways(plain, lifts):
             yield treadled(lifts, {"left": every_shaft - right, "right": right})
 
 
-def check_floor_loom(stripes, plain, treadles, expected):
-    result = run(stripes, f"--treadles={treadles}", "--wif=cloth.wif")
-    draft = sections_of(result)
-    tie_up, treadling = table(draft["Tie-up"], skip=1), table(draft["Treadling"])
-    assert (wif_lists("TIEUP"), wif_lists("TREADLING")) == (tie_up, treadling)
-    lifts = [[shaft for at in pressed for shaft in tie_up[at]] for pressed in treadling.values()]
-    check_weaves(draft, plain, lifts)
-
-    feet = [line.split()[1] for line in draft["Tie-up"][1:]]
-    assert (list(zip(feet, map(tuple, tie_up.values()))), list(treadling.values())) == expected
-    assert f" shafts and {len(tie_up)} of {treadles} treadles. " in result.stdout
+def check_floor_loom(stripes, bare, treadles, expected):
+    draft = woven_draft(stripes, bare, f"--treadles={treadles}")
+    tie_up = list(zip(draft.feet(), map(tuple, draft.tie_up().values())))
+    assert (tie_up, list(draft.table("Treadling").values())) == expected
+    assert f" shafts and {len(tie_up)} of {treadles} treadles. " in draft.summary
 
 
-def check(stripes):
-    plain = sections_of(run(stripes))
-    draft = sections_of(run(stripes, "--lift-plan", "--wif=cloth.wif"))
-    assert wif_lists("LIFTPLAN") == table(draft["Lift"])
-    lifts = list(table(draft["Lift"]).values())
+def check_each_loom(stripes):
+    bare = Draft(run_roomy(stripes))
+    lifts = list(woven_draft(stripes, bare, "--lift-plan").table("Lift").values())
     assert all(up == sorted(set(up)) for up in lifts)
-    check_weaves(draft, plain, lifts)
 
-    ways = list(all_ways(plain, lifts))
+    ways = list(all_ways(bare, lifts))
     one_foot, fewest = ways[0], min(ways, key=lambda way: len(way[0]))
     for_one_foot, needed = len(one_foot[0]), len(fewest[0])
-    check_floor_loom(stripes, plain, for_one_foot, one_foot)
+    check_floor_loom(stripes, bare, for_one_foot, one_foot)
     if needed < for_one_foot:
-        check_floor_loom(stripes, plain, for_one_foot - 1, fewest)
-        check_floor_loom(stripes, plain, needed, fewest)
+        check_floor_loom(stripes, bare, for_one_foot - 1, fewest)
+        check_floor_loom(stripes, bare, needed, fewest)
 
-    os.remove("cloth.wif")
-    refused = run(stripes, f"--treadles={needed - 1}", "--wif=cloth.wif")
-    assert (refused.returncode, refused.stdout) == (1, "")
-    assert f"need {needed} treadles, and the loom has {needed - 1}\n" in refused.stderr
-    assert not os.path.exists("cloth.wif")
+    os.remove(WIF_FILE)
+    refused = run_roomy(stripes, f"--treadles={needed - 1}", SAVE)
+    assert (refused.code, refused.out) == (1, "")
+    assert f"need {needed} treadles, and the loom has {needed - 1}\n" in refused.err
+    assert not os.path.exists(WIF_FILE)
 
 
 def check_threading(draft, heddles):
     """Threads that rise together fill one shaft after another, from left to right."""
     seen, shafts = collections.Counter(), {}
-    for at, thread in enumerate(zip(*(line[1::2] for line in draft["Cloth,"])), start=1):
+    for at, thread in enumerate(draft.threads, start=1):
         shafts.setdefault((thread, seen[thread] // heddles), []).append(at)
         seen[thread] += 1
-    assert list(table(draft["Shafts"]).values()) == list(shafts.values())
+    assert list(draft.table("Shafts").values()) == list(shafts.values())
+    assert draft.shafts_used == len(shafts)
 
 
 def check_heddles(stripes, heddles):
     """Only the shafts change, and each loom still weaves the grid."""
-    fewest = run(stripes, "--treadles=1").stderr.split(" need ")[1].split()[0]
+    fewest = run_roomy(stripes, "--treadles=1").err.split(" need ")[1].split()[0]
     for loom in ["--lift-plan", "--treadles=100000", f"--treadles={fewest}"]:
-        usual = sections_of(run(stripes, loom))
-        result = run(stripes, loom, f"--heddles={heddles}", "--wif=cloth.wif")
-        draft = sections_of(result)
-        assert list(draft) == list(usual) and result.stderr == ""
+        usual = Draft(run_roomy(stripes, loom))
+        result = run_roomy(stripes, loom, f"--heddles={heddles}", SAVE)
+        draft = Draft(result)
+        assert list(draft.sections) == list(usual.sections) and result.err == ""
+        check_same(draft, usual, usual.sections.keys() - {"Shafts", "Lift", "Tie-up"})
         check_threading(draft, heddles)
-        used = len(table(draft["Shafts"]))
-        assert f"Uses {used} of " in result.stdout
+        check_weaves(draft)
+        used = draft.shafts_used
 
-        if "Lift" in draft:
-            assert wif_lists("LIFTPLAN") == table(draft["Lift"])
-            lifts = table(draft["Lift"]).values()
-        else:
-            tie_up, treadling = table(draft["Tie-up"], skip=1), table(draft["Treadling"])
-            assert (wif_lists("TIEUP"), wif_lists("TREADLING")) == (tie_up, treadling)
-            lifts = [[up for at in pressed for up in tie_up[at]] for pressed in treadling.values()]
-            feet = [line.split()[1] for line in draft["Tie-up"][1:]]
-            assert feet == [line.split()[1] for line in usual["Tie-up"][1:]]
+        if "Tie-up" in draft.sections:
+            feet, tie_up = draft.feet(), draft.tie_up()
+            assert feet == usual.feet()
             assert len({(feet[at - 1], up) for at in tie_up for up in tie_up[at]}) == used
-        unchanged = {title: usual[title] for title in usual.keys() - {"Shafts", "Lift", "Tie-up"}}
-        check_weaves(draft, unchanged, lifts)
 
     # With a shaft fewer, the design is either realigned to fit or rejected.
-    result = run(stripes, f"--heddles={heddles}", shafts=used - 1)
-    if result.returncode == 1:
-        assert result.stdout == "" and f" need {used} shafts" in result.stderr
+    result = run_roomy(stripes, f"--heddles={heddles}", shafts=used - 1)
+    if result.code == 1:
+        assert result.out == "" and f" need {used} shafts" in result.err
     else:
-        check_threading(sections_of(result), heddles)
-        assert len(table(sections_of(result)["Shafts"])) < used
-        notice = f"realigned to fit the heddles: the usual design needs {used} shafts"
-        assert result.stderr == f"satin: {notice}\n"
+        realigned = Draft(result)
+        check_threading(realigned, heddles)
+        assert realigned.shafts_used < used
+        assert result.err == realigned_line(used, is_best=True)
 
 
 def random_stripe(rng):
@@ -164,11 +132,11 @@ rng = random.Random(1)
 for _ in range(150):
     design = [random_stripe(rng) for _ in range(rng.randint(1, 7))]
     print(*design)
-    check(design)
+    check_each_loom(design)
 
 # A hundred stripes, and a repeat of 27,720 picks.
-check(["satin:8:8", "twill:3:4", "sateen:5:5", "plain:2", "twill:6:6"] * 20)
-check([f"satin:{repeat}:{repeat}" for repeat in (5, 7, 8, 9, 11)])
+check_each_loom(["satin:8:8", "twill:3:4", "sateen:5:5", "plain:2", "twill:6:6"] * 20)
+check_each_loom([f"satin:{repeat}:{repeat}" for repeat in (5, 7, 8, 9, 11)])
 
 for _ in range(150):
     design, count = [random_stripe(rng) for _ in range(rng.randint(1, 7))], rng.randint(1, 4)
