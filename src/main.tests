@@ -1,1102 +1,8 @@
-// These tests run the real main on a simulated machine.
-import server/scenarios { CommandResult, check_all_or_nothing, read_file, run_command, write_file }
+// Helpers for the tests in command/, which run the real main on a simulated machine.
+import server/scenarios { CommandResult }
 
-fn with_tool(scene: fn()) { scenarios.run(main, autostart: false, scene) }
+pub fn with_tool(scene: fn()) { scenarios.run(main, autostart: false, scene) }
 
-test "a draft has the steps, the stripes, the cloth and the shafts" with scenarios {
-  expected = """
-    Steps, best scatter first
-    repeat  rank  nearest ties  steps
-         5     1          2.24  2 3
-
-    Stripes
-    stripe  threads  weave   repeat  step  rank  first tie
-         1  1-10     satin        5     2     1  pick 1
-         2  11-15    sateen       5     3     1  pick 4
-
-    Cloth, 15 threads by 5 picks (# thread up, . thread down, | stripe border)
-    |. # # # # . # # # #|. . . . #|
-    |# # # . # # # # . #|. # . . .|
-    |# . # # # # . # # #|. . . # .|
-    |# # # # . # # # # .|# . . . .|
-    |# # . # # # # . # #|. . # . .|
-
-    Shafts
-    shaft  threads
-        1  1 6
-        2  2 7
-        3  3 8
-        4  4 9
-        5  5 10
-        6  11
-        7  12
-        8  13
-        9  14
-       10  15
-
-    Uses 10 of 12 shafts. The longest loose span is 4, and the limit is 5.
-
-    """
-  with_tool(() => {
-    expect run_command("--shafts 12 --max-span 5 satin:5:10 sateen:5:5")
-      == CommandResult { stdout: expected }
-  })
-}
-
-test "a cloth with no satin has no steps to rank" with scenarios {
-  with_tool(() => {
-    expect run_command("--shafts 2 --max-span 1 plain:2").stdout.starts_with("Stripes\n")
-  })
-}
-
-test "each satin repeat is ranked once" with scenarios {
-  expected = """
-    Steps, best scatter first
-    repeat  rank  nearest ties  steps
-        16     1          3.16  3 5 11 13
-        16     2          2.83  7 9
-         5     1          2.24  2 3
-
-    """
-  with_tool(() => {
-    expect run_command(
-      "--shafts 40 --max-span 20 satin:16:16 plain:2 sateen:16:16 satin:5:5"
-    ).stdout.starts_with(expected)
-  })
-}
-
-// Checks that the options leave the draft as it was, but for this ending in place of its last line.
-fn check_ending(command: Str, options: Str, ending: Str) {
-  (sections, _) = run_command(command).stdout.cut_text("Uses ")
-  expect run_command("{options} {command}") == CommandResult { stdout: sections + ending }
-}
-
-test "a lift plan follows the shafts" with scenarios {
-  ending = """
-    Lift plan
-    pick  shafts up
-       1  2 3 4 5 10
-       2  1 2 3 5 7
-       3  1 3 4 5 9
-       4  1 2 3 4 6
-       5  1 2 4 5 8
-
-    Uses 10 of 12 shafts. The longest loose span is 4, and the limit is 5.
-
-    """
-  with_tool(() => {
-    check_ending("--shafts 12 --max-span 5 satin:5:10 sateen:5:5", "--lift-plan", ending)
-  })
-}
-
-test "one foot presses the treadles if the loom has enough" with scenarios {
-  ending = """
-    Tie-up
-    treadle  foot    shafts up
-          1  either  2 3 4 5 7
-          2  either  1 2 3 5 6
-          3  either  1 3 4 5 7
-          4  either  1 2 3 4 6
-          5  either  1 2 4 5 7
-          6  either  2 3 4 5 6
-          7  either  1 2 3 5 7
-          8  either  1 3 4 5 6
-          9  either  1 2 3 4 7
-         10  either  1 2 4 5 6
-
-    Treadling
-    pick  treadles
-       1  1
-       2  2
-       3  3
-       4  4
-       5  5
-       6  6
-       7  7
-       8  8
-       9  9
-      10  10
-
-    Uses 7 of 8 shafts and 10 of 10 treadles. The longest loose span is 5, and the limit is 5.
-
-    """
-  with_tool(() => {
-    check_ending("--shafts 8 --max-span 5 satin:5:10 plain:4", "--treadles 10", ending)
-  })
-}
-
-test "with a treadle too few for one foot, both are used" with scenarios {
-  ending = """
-    Tie-up
-    treadle  foot   shafts up
-          1  left   2 3 4 5
-          2  left   1 2 3 5
-          3  left   1 3 4 5
-          4  left   1 2 3 4
-          5  left   1 2 4 5
-          6  right  7
-          7  right  6
-
-    Treadling
-    pick  treadles
-       1  1 6
-       2  2 7
-       3  3 6
-       4  4 7
-       5  5 6
-       6  1 7
-       7  2 6
-       8  3 7
-       9  4 6
-      10  5 7
-
-    Uses 7 of 8 shafts and 7 of 9 treadles. The longest loose span is 5, and the limit is 5.
-
-    """
-  with_tool(() => {
-    check_ending("--shafts 8 --max-span 5 satin:5:10 plain:4", "--treadles 9", ending)
-  })
-}
-
-test "the split with the fewest treadles is taken" with scenarios {
-  ending = """
-    Tie-up
-    treadle  foot   shafts up
-          1  left   2 3 4 5 15
-          2  left   1 2 3 5 13
-          3  left   1 3 4 5 11
-          4  left   1 2 3 4 14
-          5  left   1 2 4 5 12
-          6  right  7 9 10
-          7  right  6 8 10
-          8  right  7 8 9
-          9  right  6 9 10
-         10  right  7 8 10
-         11  right  6 8 9
-
-    Treadling
-    pick  treadles
-       1  1 6
-       2  2 7
-       3  3 8
-       4  4 9
-       5  5 10
-       6  1 11
-       7  2 6
-       8  3 7
-       9  4 8
-      10  5 9
-      11  1 10
-      12  2 11
-      13  3 6
-      14  4 7
-      15  5 8
-      16  1 9
-      17  2 10
-      18  3 11
-      19  4 6
-      20  5 7
-      21  1 8
-      22  2 9
-      23  3 10
-      24  4 11
-      25  5 6
-      26  1 7
-      27  2 8
-      28  3 9
-      29  4 10
-      30  5 11
-
-    Uses 15 of 16 shafts and 11 of 14 treadles. The longest loose span is 5, and the limit is 7.
-
-    """
-  with_tool(() => {
-    check_ending(
-      "--shafts 16 --max-span 7 satin:5:5 plain:2 twill:3:3 sateen:5:5",
-      "--treadles 14",
-      ending,
-    )
-  })
-}
-
-test "stripes that share shafts share a foot, and a tie goes to the left" with scenarios {
-  ending = """
-    Tie-up
-    treadle  foot   shafts up
-          1  left   2 3 4 9
-          2  left   1 3 4 8
-          3  left   1 2 4 9
-          4  left   1 2 3 8
-          5  right  6 7 11 12 13 14 15
-          6  right  5 7 10 12 13 14 15
-          7  right  5 6 10 11 13 14 15
-          8  right  6 7 10 11 12 14 15
-          9  right  5 7 10 11 12 13 15
-         10  right  5 6 10 11 12 13 14
-
-    Treadling
-    pick  treadles
-       1  1 5
-       2  2 6
-       3  3 7
-       4  4 8
-       5  1 9
-       6  2 10
-       7  3 5
-       8  4 6
-       9  1 7
-      10  2 8
-      11  3 9
-      12  4 10
-
-    Uses 15 of 16 shafts and 10 of 11 treadles. The longest loose span is 7, and the limit is 8.
-
-    """
-  with_tool(() => {
-    check_ending(
-      "--shafts 16 --max-span 8 twill:4:4 twill:3:3 plain:2 twill:6:6 twill:4:4",
-      "--treadles 11",
-      ending,
-    )
-  })
-}
-
-test "a full shaft's next thread starts a fresh one" with scenarios {
-  expected = """
-    Stripes
-    stripe  threads  weave  repeat  step  rank  first tie
-         1  1-10     plain       2     1     -  pick 1
-
-    Cloth, 10 threads by 2 picks (# thread up, . thread down, | stripe border)
-    |. # . # . # . # . #|
-    |# . # . # . # . # .|
-
-    Shafts
-    shaft  threads
-        1  1 3
-        2  2 4
-        3  5 7
-        4  6 8
-        5  9
-        6  10
-
-    Uses 6 of 8 shafts. The longest loose span is 1, and the limit is 1.
-
-    """
-  command = "--shafts 8 --max-span 1 --heddles 2 plain:10"
-  with_tool(() => {
-    expect run_command(command) == CommandResult { stdout: expected }
-  })
-}
-
-test "a shaft may use every heddle" with scenarios {
-  expected = """
-    Steps, best scatter first
-    repeat  rank  nearest ties  steps
-         5     1          2.24  2 3
-
-    Stripes
-    stripe  threads  weave   repeat  step  rank  first tie
-         1  1-10     satin        5     2     1  pick 1
-         2  11-15    sateen       5     3     1  pick 4
-
-    Cloth, 15 threads by 5 picks (# thread up, . thread down, | stripe border)
-    |. # # # # . # # # #|. . . . #|
-    |# # # . # # # # . #|. # . . .|
-    |# . # # # # . # # #|. . . # .|
-    |# # # # . # # # # .|# . . . .|
-    |# # . # # # # . # #|. . # . .|
-
-    Shafts
-    shaft  threads
-        1  1 6
-        2  2 7
-        3  3 8
-        4  4 9
-        5  5 10
-        6  11
-        7  12
-        8  13
-        9  14
-       10  15
-
-    Uses 10 of 12 shafts. The longest loose span is 4, and the limit is 5.
-
-    """
-  command = "--shafts 12 --max-span 5 --heddles 2 satin:5:10 sateen:5:5"
-  with_tool(() => {
-    expect run_command(command) == CommandResult { stdout: expected }
-  })
-}
-
-test "a shaft fills across the stripes, and the lift plan has the fresh ones" with scenarios {
-  expected = """
-    Steps, best scatter first
-    repeat  rank  nearest ties  steps
-         5     1          2.24  2 3
-
-    Stripes
-    stripe  threads  weave  repeat  step  rank  first tie
-         1  1-4      plain       2     1     -  pick 1
-         2  5-14     satin       5     2     1  pick 1
-         3  15-18    plain       2     1     -  pick 1
-
-    Cloth, 18 threads by 10 picks (# thread up, . thread down, | stripe border)
-    |. # . #|. # # # # . # # # #|. # . #|
-    |# . # .|# # # . # # # # . #|# . # .|
-    |. # . #|# . # # # # . # # #|. # . #|
-    |# . # .|# # # # . # # # # .|# . # .|
-    |. # . #|# # . # # # # . # #|. # . #|
-    |# . # .|. # # # # . # # # #|# . # .|
-    |. # . #|# # # . # # # # . #|. # . #|
-    |# . # .|# . # # # # . # # #|# . # .|
-    |. # . #|# # # # . # # # # .|. # . #|
-    |# . # .|# # . # # # # . # #|# . # .|
-
-    Shafts
-    shaft  threads
-        1  1 3 15
-        2  2 4 16
-        3  5 10
-        4  6 11
-        5  7 12
-        6  8 13
-        7  9 14
-        8  17
-        9  18
-
-    Lift plan
-    pick  shafts up
-       1  2 4 5 6 7 9
-       2  1 3 4 5 7 8
-       3  2 3 5 6 7 9
-       4  1 3 4 5 6 8
-       5  2 3 4 6 7 9
-       6  1 4 5 6 7 8
-       7  2 3 4 5 7 9
-       8  1 3 5 6 7 8
-       9  2 3 4 5 6 9
-      10  1 3 4 6 7 8
-
-    Uses 9 of 12 shafts. The longest loose span is 5, and the limit is 5.
-
-    """
-  command = "--shafts 12 --max-span 5 --heddles 3 --lift-plan plain:4 satin:5:10 plain:4"
-  with_tool(() => {
-    expect run_command(command) == CommandResult { stdout: expected }
-  })
-}
-
-test "a fresh shaft is tied to its stripe's foot, on the screen and in the file" with scenarios {
-  expected = """
-    Steps, best scatter first
-    repeat  rank  nearest ties  steps
-         5     1          2.24  2 3
-
-    Stripes
-    stripe  threads  weave  repeat  step  rank  first tie
-         1  1-12     satin       5     2     1  pick 1
-         2  13-18    plain       2     1     -  pick 1
-
-    Cloth, 18 threads by 10 picks (# thread up, . thread down, | stripe border)
-    |. # # # # . # # # # . #|. # . # . #|
-    |# # # . # # # # . # # #|# . # . # .|
-    |# . # # # # . # # # # .|. # . # . #|
-    |# # # # . # # # # . # #|# . # . # .|
-    |# # . # # # # . # # # #|. # . # . #|
-    |. # # # # . # # # # . #|# . # . # .|
-    |# # # . # # # # . # # #|. # . # . #|
-    |# . # # # # . # # # # .|# . # . # .|
-    |# # # # . # # # # . # #|. # . # . #|
-    |# # . # # # # . # # # #|# . # . # .|
-
-    Shafts
-    shaft  threads
-        1  1 6
-        2  2 7
-        3  3 8
-        4  4 9
-        5  5 10
-        6  11
-        7  12
-        8  13 15
-        9  14 16
-       10  17
-       11  18
-
-    Tie-up
-    treadle  foot   shafts up
-          1  left   2 3 4 5 7
-          2  left   1 2 3 5 6 7
-          3  left   1 3 4 5 6
-          4  left   1 2 3 4 6 7
-          5  left   1 2 4 5 6 7
-          6  right  9 11
-          7  right  8 10
-
-    Treadling
-    pick  treadles
-       1  1 6
-       2  2 7
-       3  3 6
-       4  4 7
-       5  5 6
-       6  1 7
-       7  2 6
-       8  3 7
-       9  4 6
-      10  5 7
-
-    Uses 11 of 16 shafts and 7 of 9 treadles. The longest loose span is 5, and the limit is 6.
-
-    """
-  command = "--shafts 16 --max-span 6 --heddles 2 --treadles 9 --wif floor.wif satin:5:12 plain:6"
-  with_tool(() => {
-    expect run_command(command) == CommandResult { stdout: expected }
-    saved = read_file("floor.wif") else panic("the draft wasn't saved")
-    expect saved.contains("Shafts=11\nTreadles=7\n")
-    expect saved.contains("10=5\n11=6\n12=7\n13=8\n14=9\n15=8\n16=9\n17=10\n18=11\n[TIEUP]\n")
-    expect saved.contains("5=1,2,4,5,6,7\n6=9,11\n7=8,10\n[TREADLING]\n")
-  })
-}
-
-test "with one heddle, each thread has its own shaft" with scenarios {
-  expected = """
-    Stripes
-    stripe  threads  weave  repeat  step  rank  first tie
-         1  1-6      twill       3     1     -  pick 1
-
-    Cloth, 6 threads by 3 picks (# thread up, . thread down, | stripe border)
-    |. # # . # #|
-    |# . # # . #|
-    |# # . # # .|
-
-    Shafts
-    shaft  threads
-        1  1
-        2  2
-        3  3
-        4  4
-        5  5
-        6  6
-
-    Tie-up
-    treadle  foot    shafts up
-          1  either  2 3 5 6
-          2  either  1 3 4 6
-          3  either  1 2 4 5
-
-    Treadling
-    pick  treadles
-       1  1
-       2  2
-       3  3
-
-    Uses 6 of 8 shafts and 3 of 6 treadles. The longest loose span is 2, and the limit is 2.
-
-    """
-  command = "--shafts 8 --max-span 2 --heddles 1 --treadles 6 twill:3:6"
-  with_tool(() => {
-    expect run_command(command) == CommandResult { stdout: expected }
-  })
-}
-
-test "a draft says so if the heddles gave it a worse step" with scenarios {
-  expected = """
-    Steps, best scatter first
-    repeat  rank  nearest ties  steps
-        13     1          3.61  5 8
-        13     2          3.16  3 4 9 10
-        13     3          2.24  2 6 7 11
-
-    Stripes
-    stripe  threads  weave   repeat  step  rank  first tie
-         1  1-22     sateen      13     5     1  pick 1
-         2  23-38    sateen      13    10     2  pick 2
-
-    Cloth, 38 threads by 13 picks (# thread up, . thread down, | stripe border)
-    |# . . . . . . . . . . . . # . . . . . . . .|. . . . . . . . . # . . . . . .|
-    |. . . . . . . . # . . . . . . . . . . . . #|# . . . . . . . . . . . . # . .|
-    |. . . # . . . . . . . . . . . . # . . . . .|. . . . # . . . . . . . . . . .|
-    |. . . . . . . . . . . # . . . . . . . . . .|. . . . . . . . # . . . . . . .|
-    |. . . . . . # . . . . . . . . . . . . # . .|. . . . . . . . . . . . # . . .|
-    |. # . . . . . . . . . . . . # . . . . . . .|. . . # . . . . . . . . . . . .|
-    |. . . . . . . . . # . . . . . . . . . . . .|. . . . . . . # . . . . . . . .|
-    |. . . . # . . . . . . . . . . . . # . . . .|. . . . . . . . . . . # . . . .|
-    |. . . . . . . . . . . . # . . . . . . . . .|. . # . . . . . . . . . . . . #|
-    |. . . . . . . # . . . . . . . . . . . . # .|. . . . . . # . . . . . . . . .|
-    |. . # . . . . . . . . . . . . # . . . . . .|. . . . . . . . . . # . . . . .|
-    |. . . . . . . . . . # . . . . . . . . . . .|. # . . . . . . . . . . . . # .|
-    |. . . . . # . . . . . . . . . . . . # . . .|. . . . . # . . . . . . . . . .|
-
-    Shafts
-    shaft  threads
-        1  1 14 32
-        2  2 15 26
-        3  3 16 33
-        4  4 17 27
-        5  5 18 34
-        6  6 19 28
-        7  7 20 35
-        8  8 21 29
-        9  9 22 23
-       10  10 30
-       11  11 24 37
-       12  12 31
-       13  13 25 38
-       14  36
-
-    Uses 14 of 14 shafts. The longest loose span is 19, and the limit is 19.
-
-    """
-  notice = "satin: realigned to fit the heddles: the usual design needs 16 shafts\n"
-  command = "--shafts 14 --max-span 19 --heddles 3 sateen:13:22 sateen:13:16"
-  with_tool(() => {
-    expect run_command(command) == CommandResult { stdout: expected, stderr: notice }
-  })
-}
-
-test "a draft says so if the heddles only slid a stripe" with scenarios {
-  expected = """
-    Steps, best scatter first
-    repeat  rank  nearest ties  steps
-         5     1          2.24  2 3
-
-    Stripes
-    stripe  threads  weave  repeat  step  rank  first tie
-         1  1-6      satin       5     2     1  pick 1
-         2  7-12     satin       5     2     1  pick 3
-
-    Cloth, 12 threads by 5 picks (# thread up, . thread down, | stripe border)
-    |. # # # # .|# # # # . #|
-    |# # # . # #|# # . # # #|
-    |# . # # # #|. # # # # .|
-    |# # # # . #|# # # . # #|
-    |# # . # # #|# . # # # #|
-
-    Shafts
-    shaft  threads
-        1  1 6 11
-        2  2 7 12
-        3  3 8
-        4  4 9
-        5  5 10
-
-    Uses 5 of 5 shafts. The longest loose span is 6, and the limit is 6.
-
-    """
-  notice = "satin: realigned to fit the heddles: the usual design needs 6 shafts\n"
-  command = "--shafts 5 --max-span 6 --heddles 3 satin:5:6 satin:5:6"
-  with_tool(() => {
-    expect run_command(command) == CommandResult { stdout: expected, stderr: notice }
-  })
-}
-
-test "a realigned draft's tie-up starts at pick 1" with scenarios {
-  expected = """
-    Steps, best scatter first
-    repeat  rank  nearest ties  steps
-         5     1          2.24  2 3
-
-    Stripes
-    stripe  threads  weave  repeat  step  rank  first tie
-         1  1-3      plain       2     1     -  pick 1
-         2  4-8      satin       5     2     1  pick 1
-         3  9-11     plain       2     1     -  pick 2
-         4  12-16    satin       5     2     1  pick 1
-
-    Cloth, 16 threads by 10 picks (# thread up, . thread down, | stripe border)
-    |. # .|. # # # #|# . #|. # # # #|
-    |# . #|# # # . #|. # .|# # # . #|
-    |. # .|# . # # #|# . #|# . # # #|
-    |# . #|# # # # .|. # .|# # # # .|
-    |. # .|# # . # #|# . #|# # . # #|
-    |# . #|. # # # #|. # .|. # # # #|
-    |. # .|# # # . #|# . #|# # # . #|
-    |# . #|# . # # #|. # .|# . # # #|
-    |. # .|# # # # .|# . #|# # # # .|
-    |# . #|# # . # #|. # .|# # . # #|
-
-    Shafts
-    shaft  threads
-        1  1 3 10
-        2  2 9 11
-        3  4 12
-        4  5 13
-        5  6 14
-        6  7 15
-        7  8 16
-
-    Tie-up
-    treadle  foot   shafts up
-          1  left   2
-          2  left   1
-          3  right  4 5 6 7
-          4  right  3 4 5 7
-          5  right  3 5 6 7
-          6  right  3 4 5 6
-          7  right  3 4 6 7
-
-    Treadling
-    pick  treadles
-       1  1 3
-       2  2 4
-       3  1 5
-       4  2 6
-       5  1 7
-       6  2 3
-       7  1 4
-       8  2 5
-       9  1 6
-      10  2 7
-
-    Uses 7 of 7 shafts and 7 of 7 treadles. The longest loose span is 5, and the limit is 5.
-
-    """
-  notice = "satin: realigned to fit the heddles: the usual design needs 8 shafts\n"
-  command = "--shafts 7 --max-span 5 --heddles 3 --treadles 7 plain:3 satin:5:5 plain:3 satin:5:5"
-  with_tool(() => {
-    expect run_command(command) == CommandResult { stdout: expected, stderr: notice }
-  })
-}
-
-test "a realigned draft's lift plan starts at pick 1" with scenarios {
-  expected = """
-    Stripes
-    stripe  threads  weave  repeat  step  rank  first tie
-         1  1-6      twill       4     1     -  pick 1
-         2  7-9      plain       2     1     -  pick 1
-         3  10-15    twill       4     1     -  pick 3
-         4  16-18    plain       2     1     -  pick 2
-
-    Cloth, 18 threads by 4 picks (# thread up, . thread down, | stripe border)
-    |. # # # . #|. # .|# # . # # #|# . #|
-    |# . # # # .|# . #|# # # . # #|. # .|
-    |# # . # # #|. # .|. # # # . #|# . #|
-    |# # # . # #|# . #|# . # # # .|. # .|
-
-    Shafts
-    shaft  threads
-        1  1 5 12
-        2  2 6 13
-        3  3 10 14
-        4  4 11 15
-        5  7 9 17
-        6  8 16 18
-
-    Lift plan
-    pick  shafts up
-       1  2 3 4 6
-       2  1 3 4 5
-       3  1 2 4 6
-       4  1 2 3 5
-
-    Uses 6 of 6 shafts. The longest loose span is 4, and the limit is 4.
-
-    """
-  notice = "satin: realigned to fit the heddles: the usual design needs 7 shafts\n"
-  command = "--shafts 6 --max-span 4 --heddles 3 --lift-plan twill:4:6 plain:3 twill:4:6 plain:3"
-  with_tool(() => {
-    expect run_command(command) == CommandResult { stdout: expected, stderr: notice }
-  })
-}
-
-test "a realigned draft that's saved starts at pick 1" with scenarios {
-  expected = """
-    Steps, best scatter first
-    repeat  rank  nearest ties  steps
-         5     1          2.24  2 3
-
-    Stripes
-    stripe  threads  weave   repeat  step  rank  first tie
-         1  1-4      twill        3     1     -  pick 1
-         2  5-9      sateen       5     2     1  pick 1
-         3  10-13    twill        3     1     -  pick 2
-         4  14-18    sateen       5     2     1  pick 1
-
-    Cloth, 18 threads by 15 picks (# thread up, . thread down, | stripe border)
-    |. # # .|# . . . .|# # . #|# . . . .|
-    |# . # #|. . . # .|. # # .|. . . # .|
-    |# # . #|. # . . .|# . # #|. # . . .|
-    |. # # .|. . . . #|# # . #|. . . . #|
-    |# . # #|. . # . .|. # # .|. . # . .|
-    |# # . #|# . . . .|# . # #|# . . . .|
-    |. # # .|. . . # .|# # . #|. . . # .|
-    |# . # #|. # . . .|. # # .|. # . . .|
-    |# # . #|. . . . #|# . # #|. . . . #|
-    |. # # .|. . # . .|# # . #|. . # . .|
-    |# . # #|# . . . .|. # # .|# . . . .|
-    |# # . #|. . . # .|# . # #|. . . # .|
-    |. # # .|. # . . .|# # . #|. # . . .|
-    |# . # #|. . . . #|. # # .|. . . . #|
-    |# # . #|. . # . .|# . # #|. . # . .|
-
-    Shafts
-    shaft  threads
-        1  1 4 12
-        2  2 10 13
-        3  3 11
-        4  5 14
-        5  6 15
-        6  7 16
-        7  8 17
-        8  9 18
-
-    Tie-up
-    treadle  foot   shafts up
-          1  left   2 3
-          2  left   1 3
-          3  left   1 2
-          4  right  4
-          5  right  7
-          6  right  5
-          7  right  8
-          8  right  6
-
-    Treadling
-    pick  treadles
-       1  1 4
-       2  2 5
-       3  3 6
-       4  1 7
-       5  2 8
-       6  3 4
-       7  1 5
-       8  2 6
-       9  3 7
-      10  1 8
-      11  2 4
-      12  3 5
-      13  1 6
-      14  2 7
-      15  3 8
-
-    Uses 8 of 8 shafts and 8 of 8 treadles. The longest loose span is 5, and the limit is 5.
-
-    """
-  notice = "satin: realigned to fit the heddles: the usual design needs 9 shafts\n"
-  command = "--shafts 8 --max-span 5 --heddles 3 --treadles 8 --wif cloth.wif "
-    + "twill:3:4 sateen:5:5 twill:3:4 sateen:5:5"
-  with_tool(() => {
-    expect run_command(command) == CommandResult { stdout: expected, stderr: notice }
-  })
-}
-
-test "a realigned draft with leftovers in every stripe starts at pick 1" with scenarios {
-  expected = """
-    Steps, best scatter first
-    repeat  rank  nearest ties  steps
-         5     1          2.24  2 3
-
-    Stripes
-    stripe  threads  weave  repeat  step  rank  first tie
-         1  1-6      satin       5     2     1  pick 1
-         2  7-9      plain       2     1     -  pick 2
-         3  10-15    satin       5     2     1  pick 5
-         4  16-18    plain       2     1     -  pick 1
-
-    Cloth, 18 threads by 10 picks (# thread up, . thread down, | stripe border)
-    |. # # # # .|# . #|# # # . # #|. # .|
-    |# # # . # #|. # .|# . # # # #|# . #|
-    |# . # # # #|# . #|# # # # . #|. # .|
-    |# # # # . #|. # .|# # . # # #|# . #|
-    |# # . # # #|# . #|. # # # # .|. # .|
-    |. # # # # .|. # .|# # # . # #|# . #|
-    |# # # . # #|# . #|# . # # # #|. # .|
-    |# . # # # #|. # .|# # # # . #|# . #|
-    |# # # # . #|# . #|# # . # # #|. # .|
-    |# # . # # #|. # .|. # # # # .|# . #|
-
-    Shafts
-    shaft  threads
-        1  1 6 13
-        2  2 14
-        3  3 10 15
-        4  4 11
-        5  5 12
-        6  7 9 17
-        7  8 16 18
-
-    Uses 7 of 7 shafts. The longest loose span is 5, and the limit is 5.
-
-    """
-  notice = "satin: realigned to fit the heddles: the usual design needs 9 shafts\n"
-  command = "--shafts 7 --max-span 5 --heddles 3 satin:5:6 plain:3 satin:5:6 plain:3"
-  with_tool(() => {
-    expect run_command(command) == CommandResult { stdout: expected, stderr: notice }
-  })
-}
-
-fn rejection(reason: Str) -> CommandResult {
+pub fn rejection(reason: Str) -> CommandResult {
   CommandResult { exit_code: 1, stderr: "satin: rejected: {reason}\n" }
-}
-
-test "a rejected design prints only its reason, and exits with 1" with scenarios {
-  with_tool(() => {
-    expect run_command("--shafts 8 --max-span 7 satin:6:6")
-      == rejection("stripe 1: no step makes a satin with a repeat of 6; use 5, or 7 or more")
-    expect run_command("--shafts 8 --max-span 8 satin:8:8 plain:2")
-      == rejection("these stripes need 10 shafts, and the loom has 8")
-    expect run_command("--shafts 10 --max-span 6 plain:2 satin:8:8")
-      == rejection("stripe 2 has loose spans of 7, and the limit is 6")
-    expect run_command("--shafts 16 --max-span 7 satin:5:5 satin:8:8") == rejection(
-      "at best, a loose span of 11 runs from stripe 1 into stripe 2, and the limit is 7"
-    )
-    expect run_command("--shafts 2 --max-span 1 plain:3") == rejection(
-      "at best, a loose span of 2 runs from stripe 1 across the repeat's edge "
-        + "into stripe 1, and the limit is 1"
-    )
-    expect run_command("--shafts 16 --max-span 10 satin:5:5 plain:2 satin:8:8") == rejection(
-      "at best, a loose span of 11 runs from stripe 3 across the repeat's edge "
-        + "into stripe 1, and the limit is 10"
-    )
-    expect run_command("--shafts 2 --max-span 1 plain:2 plain:3")
-      == rejection("at best, a loose span of 2 runs across one of the borders, and the limit is 1")
-  })
-}
-
-test "a rejection for treadles gives the fewest that would do" with scenarios {
-  with_tool(() => {
-    expect run_command("--shafts 12 --max-span 8 --treadles 7 satin:8:16 plain:4")
-      == rejection("these stripes need 8 treadles, and the loom has 7")
-    expect run_command("--shafts 16 --max-span 7 --treadles 12 satin:5:10 satin:8:16")
-      == rejection("these stripes need 13 treadles, and the loom has 12")
-  })
-}
-
-test "a rejection for shafts counts the fresh ones" with scenarios {
-  with_tool(() => {
-    expect run_command("--shafts 5 --max-span 1 --heddles 2 plain:10")
-      == rejection("these stripes need 6 shafts, and the loom has 5")
-    expect run_command("--shafts 2 --max-span 1 --heddles 2 plain:3 plain:3")
-      == rejection("within the span limit, these stripes need 4 shafts, and the loom has 2")
-    expect run_command("--shafts 2 --max-span 1 --heddles 4 plain:3 plain:3 plain:3")
-      == rejection("these stripes need 3 shafts or more, and the loom has 2")
-    expect run_command("--shafts 3 --max-span 1 --heddles 2 plain:3 plain:3")
-      == rejection("within the span limit, these stripes need 4 shafts, and the loom has 3")
-  })
-}
-
-test "the heddles have to be a whole number, and at least 1" with scenarios {
-  with_tool(() => {
-    outcome = run_command("--shafts 8 --max-span 4 --heddles {each(0, -1)} satin:5:10")
-    expect outcome.exit_code == 2 and outcome.stdout == "" and outcome.stderr.contains("at least 1")
-    expect run_command("--shafts 8 --max-span 4 --heddles 2.5 satin:5:10").exit_code == 2
-  })
-}
-
-test "a mistake on the command line exits with 2" with scenarios {
-  with_tool(() => {
-    expect run_command("--shafts 10 --max-span 8 plain:2 satin:8:7") == CommandResult {
-      exit_code: 2,
-      stderr: "satin: stripe 2: a stripe needs at least as many threads as its repeat\n",
-    }
-
-    expect run_command("--shafts 2 --max-span 1 plain:9223372036854775807") == CommandResult {
-      exit_code: 2,
-      stderr: "satin: the cloth's grid is too large to hold in memory\n",
-    }
-
-    expect run_command("").exit_code == 2
-    expect run_command("--shafts 2 --max-span 1").exit_code == 2
-    expect run_command("--shafts 0 --max-span 1 plain:2").exit_code == 2
-    expect run_command("--shafts 2 --max-span 0 plain:2").exit_code == 2
-    expect run_command("--shafts 2 --max-span 1 --treadles 0 plain:2").exit_code == 2
-
-    both = run_command("--shafts 2 --max-span 1 --treadles 2 --lift-plan plain:2")
-    expect both.exit_code == 2 and both.stdout == "" and both.stderr.contains("not both")
-  })
-}
-
-test "a WIF file has a lift plan if the loom has no treadles" with scenarios {
-  expected = """
-    [WIF]
-    Version=1.1
-    Date=April 20, 1997
-    Developers=satin
-    Source Program=satin
-    [CONTENTS]
-    WEAVING=true
-    WARP=true
-    WEFT=true
-    THREADING=true
-    LIFTPLAN=true
-    [WEAVING]
-    Shafts=10
-    Treadles=10
-    Rising Shed=true
-    [WARP]
-    Threads=15
-    [WEFT]
-    Threads=5
-    [THREADING]
-    1=1
-    2=2
-    3=3
-    4=4
-    5=5
-    6=1
-    7=2
-    8=3
-    9=4
-    10=5
-    11=6
-    12=7
-    13=8
-    14=9
-    15=10
-    [LIFTPLAN]
-    1=2,3,4,5,10
-    2=1,2,3,5,7
-    3=1,3,4,5,9
-    4=1,2,3,4,6
-    5=1,2,4,5,8
-
-    """
-  command = "--shafts 12 --max-span 5 satin:5:10 sateen:5:5" + each("", " --lift-plan")
-  with_tool(() => {
-    expect run_command("--wif dobby.wif {command}") == run_command(command)
-    expect read_file("dobby.wif") == expected
-  })
-}
-
-test "a floor loom's WIF file has its tie-up and treadling, and replaces a longer file"
-    with scenarios {
-  expected = """
-    [WIF]
-    Version=1.1
-    Date=April 20, 1997
-    Developers=satin
-    Source Program=satin
-    [CONTENTS]
-    WEAVING=true
-    WARP=true
-    WEFT=true
-    THREADING=true
-    TIEUP=true
-    TREADLING=true
-    [WEAVING]
-    Shafts=7
-    Treadles=7
-    Rising Shed=true
-    [WARP]
-    Threads=14
-    [WEFT]
-    Threads=10
-    [THREADING]
-    1=1
-    2=2
-    3=3
-    4=4
-    5=5
-    6=1
-    7=2
-    8=3
-    9=4
-    10=5
-    11=6
-    12=7
-    13=6
-    14=7
-    [TIEUP]
-    1=2,3,4,5
-    2=1,2,3,5
-    3=1,3,4,5
-    4=1,2,3,4
-    5=1,2,4,5
-    6=7
-    7=6
-    [TREADLING]
-    1=1,6
-    2=2,7
-    3=3,6
-    4=4,7
-    5=5,6
-    6=1,7
-    7=2,6
-    8=3,7
-    9=4,6
-    10=5,7
-
-    """
-  command = "--shafts 8 --max-span 5 --treadles 9 satin:5:10 plain:4"
-  with_tool(() => {
-    write_file("floor.wif", "an older draft\n".repeat(100))
-    expect run_command("--wif floor.wif {command}") == run_command(command)
-    expect read_file("floor.wif") == expected
-  })
-}
-
-test "a rejection or a mistake leaves the file as it was, or absent" with scenarios {
-  (exit_code, command) = each(
-    (1, "--shafts 4 --max-span 4 satin:5:5"),
-    (1, "--shafts 5 --max-span 4 --treadles 4 satin:5:5"),
-    (1, "--shafts 2 --max-span 1 plain:3"),
-    (1, "--shafts 5 --max-span 1 --heddles 2 plain:10"),
-    (2, "--shafts 5 --max-span 4 --treadles 5 --lift-plan satin:5:5"),
-    (2, "--shafts 5 --max-span 4 satin:5:4"),
-    (2, "--shafts 2 --max-span 1 plain:9223372036854775807"),
-  )
-  with_tool(() => {
-    expect run_command("--wif cloth.wif {command}").exit_code == exit_code
-    expect read_file("cloth.wif") is none
-    write_file("cloth.wif", "an older draft\n")
-    expect run_command("--wif cloth.wif {command}").exit_code == exit_code
-    expect read_file("cloth.wif") == "an older draft\n"
-  })
-}
-
-test "a stripe isn't taken for a forgotten file name" with scenarios {
-  (name, command) = each(
-    ("plain:4", "--shafts 8 --max-span 4 satin:5:5 --wif plain:4"),
-    ("satin:5:10", "--shafts 12 --max-span 5 --wif=satin:5:10 sateen:5:5"),
-  )
-  with_tool(() => {
-    outcome = run_command(command)
-    expect outcome.exit_code == 2 and outcome.stdout == "" and outcome.stderr.contains("./NAME")
-    expect read_file(name) is none
-  })
-}
-
-test "no option swallows a stripe of any weave, even a mistyped one" with scenarios {
-  option = each("--shafts", "--max-span", "--heddles", "--treadles", "--wif")
-  word = "{each(stripe.Kind.all).name}:{each("5:5", "4", "")}"
-  limits = ["--shafts 99", "--max-span 99"].filter(limit => not limit.starts_with(option))
-  command = "{limits.join(" ")} twill:3:3 {option}{each(" ", "=")}{word}"
-  with_tool(() => {
-    outcome = run_command(command)
-    expect outcome.exit_code == 2 and outcome.stdout == "" and outcome.stderr.contains(option)
-    expect read_file(word) is none
-  })
-}
-
-test "a file may be named after a weave, if it can't be mistaken for a stripe" with scenarios {
-  name = each("./plain:4", "plain", "satin.wif", "satins:5:5", "my-twill:4:4")
-  command = "--shafts 8 --max-span 4 satin:5:5"
-  with_tool(() => {
-    expect run_command("{command} --wif {name}") == run_command(command)
-    expect read_file(name.trim_prefix("./")) is not none
-  })
-}
-
-test "a file that can't be written is named, and no draft is printed" with scenarios {
-  with_tool(() => {
-    write_file("taken", "a file, not a folder\n")
-    path = each("taken/cloth.wif", "missing/cloth.wif")
-    outcome = run_command("--shafts 8 --max-span 4 --wif {path} satin:5:10")
-    expect outcome.exit_code == 101 and outcome.stdout == "" and outcome.stderr.contains(path)
-  })
-}
-
-test "a crash or a failing disk leaves the old file or the new one" with scenarios {
-  with_tool(() => {
-    write_file("cloth.wif", "an older draft\n")
-    check_all_or_nothing("--shafts 8 --max-span 4 --wif cloth.wif satin:5:10")
-  })
-}
-
-test "the help says how to write a stripe" with scenarios {
-  with_tool(() => {
-    expect run_command("--help").stdout.contains("satin:REPEAT:THREADS")
-  })
 }
