@@ -26,6 +26,15 @@ test "a mistake on the command line exits with 2" with scenarios {
   })
 }
 
+test "a grid just over 2^48 cells is refused before any other fault" with scenarios {
+  with_tool(() => {
+    expect run_command("--shafts 1 --max-span 1 plain:140737488355329") == CommandResult {
+      exit_code: 2,
+      stderr: "satin: the cloth's grid is too large to hold in memory\n",
+    }
+  })
+}
+
 test "the heddles have to be a whole number, and at least 1" with scenarios {
   with_tool(() => {
     outcome = run_command("--shafts 8 --max-span 4 --heddles {each(0, -1)} satin:5:10")
