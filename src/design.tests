@@ -1,4 +1,4 @@
-import ./model { Band }
+import ./model { Band, Weaving }
 import ./samples
 
 fn solved(text: Str, shafts: Int, max_span: Int) -> Design {
@@ -76,35 +76,55 @@ test "the largest limits are as good as none" {
   expect solved("satin:5:5 satin:8:8", Int.max_value(), Int.max_value()).longest_span == 11
 }
 
-fn written(bands: [Band]) -> Text {
-  bands
-    .map(band => if band.weave == "plain" {
-      "plain:{band.width}"
-    } else {
-      "{band.weave}:{band.repeat}:{band.width}"
-    })
-    .join(" ")
+// How the model measures one weaving. Its cost is its ranks, and then its spans across borders.
+data Score { shafts: Int, span: Int, border_spans: List<Int>, cost: (Int, Int) }
+
+fn score_of(weaving: Weaving, bands: [Band], heddles: Heddles = unlimited) -> Score {
+  border_spans = weaving.border_spans(bands)
+  Score {
+    shafts: weaving.shaft_count(heddles),
+    span: weaving.longest_span(),
+    border_spans,
+    cost: (weaving.ranks, border_spans.sum()),
+  }
+}
+
+fn Score.keeps(self, limits: Limits) -> Bool {
+  @shafts <= limits.shafts and @span <= limits.max_span
+}
+
+fn weaving_of(found: Design, weavings: [Weaving]) -> Size {
+  choices = found.stripes.map(placed => (Int(placed.step), placed.first_tie))
+  weavings.find_where(weaving => weaving.choices == choices)
+    else panic("the model has no such weaving")
+}
+
+// The design is as the model weaves it, and the cheapest of those that keep the limits.
+fn check_is_best(found: Design, limits: Limits, weavings: [Weaving], scores: [Score]) {
+  at = weaving_of(found, weavings)
+  own = scores[at]
+  expect found.cloth.threads == weavings[at].threads
+  expect found.longest_span == own.span and found.threading.lifts.size == own.shafts
+  expect own.keeps(limits)
+  expect scores.all(other => not other.keeps(limits) or other.cost >= own.cost)
 }
 
 // Compares the solver with the model at every span limit that could make a difference.
-fn check_against_model(bands: [Band]) {
-  text = written(bands)
+fn check_against_model(text: Str) {
+  bands = model.read_bands(text)
   weavings = model.all_weavings(bands)
-  crossings = weavings.map(weaving => weaving.border_spans(bands))
-  scores = List.filled_by(weavings.size, at => Score {
-    span: weavings[at].longest_span(),
-    cost: (weavings[at].ranks, crossings[at].sum()),
-  })
-
+  scores = weavings.map(weaving => score_of(weaving, bands))
   lengths = scores.map(score => score.span).sorted()
   least = lengths[0]
-  shafts = weavings.map(weaving => weaving.shaft_count()).sorted()[0]
+  shafts = scores[0].shafts
 
+  expect scores.all(score => score.shafts == shafts)
   expect rejection(text, shafts - 1, least) == :too_few_shafts(shafts)
 
   // A border is to blame if it needs the least limit in every weaving.
-  at_fault =
-    List.filled_by(bands.size, left => crossings.all(spans => spans[left] >= least)).find(true)
+  at_fault = List
+    .filled_by(bands.size, left => scores.all(score => score.border_spans[left] >= least))
+    .find(true)
 
   for limit in 1..least {
     why = rejection(text, shafts, limit)
@@ -118,16 +138,9 @@ fn check_against_model(bands: [Band]) {
   }
 
   for limit in least..=lengths[lengths.size - 1] {
-    found = solved(text, shafts, limit)
-    at = weaving_of(found, weavings)
-    expect found.cloth.threads == weavings[at].threads
-    expect found.longest_span == scores[at].span and scores[at].span <= limit
-    expect found.threading.lifts.size == shafts
-    expect scores.all(other => other.span > limit or other.cost >= scores[at].cost)
+    check_is_best(solved(text, shafts, limit), Limits { shafts, max_span: limit }, weavings, scores)
   }
 }
-
-data Score { span: Int, cost: (Int, Int) }
 
 table SmallWeave | weave: Str | repeat: Size {
   plain          | "plain"    | 2
@@ -141,61 +154,55 @@ table SmallWeave | weave: Str | repeat: Size {
 }
 
 type ExtraThreads = Int where 0 <= it <= 8
-data SmallBand { kind: SmallWeave, extra: ExtraThreads }
+data SmallStripe { kind: SmallWeave, extra: ExtraThreads }
 
 // The model weaves every combination, so a longer ring needs shorter repeats.
-type ShortBand = SmallBand where it.kind.repeat <= 5
+type ShortStripe = SmallStripe where it.kind.repeat <= 5
 
-fn SmallBand.band(self) -> Band {
-  Band { weave: @kind.weave, repeat: @kind.repeat, width: @kind.repeat + @extra }
+fn SmallStripe.text(self) -> Text {
+  width = @kind.repeat + @extra
+  if @kind == :plain { "plain:{width}" } else { "{@kind.weave}:{@kind.repeat}:{width}" }
 }
 
-fn band(weave: Str, repeat: Size, width: Size) -> Band { Band { weave, repeat, width } }
-
-test "any two small stripes match the model" (left: SmallBand, right: SmallBand) {
+test "any two small stripes match the model" (left: SmallStripe, right: SmallStripe) {
   set_time_limit(120s)
-  check_against_model([left.band(), right.band()])
+  check_against_model("{left.text()} {right.text()}")
 }
 
-test "any three stripes with short repeats match the model" (bands: [ShortBand; 3]) {
+test "any three stripes with short repeats match the model" (stripes: [ShortStripe; 3]) {
   set_time_limit(120s)
-  check_against_model(bands.map(short => short.band()))
+  check_against_model(stripes.map(short => short.text()).join(" "))
 }
 
 test "longer rings match the model" {
   set_time_limit(120s)
   extra = each(0..4)
-  check_against_model([band("satin", 5, 5 + extra), band("sateen", 5, 6), band("satin", 5, 7)])
-  check_against_model([band("twill", 6, 7), band("sateen", 8, 8 + extra), band("twill", 4, 5)])
-  check_against_model([
-    band("plain", 2, 3),
-    band("satin", 8, 9),
-    band("twill", 4, 4 + extra),
-    band("sateen", 8, 8),
-  ])
+  check_against_model("satin:5:{5 + extra} sateen:5:6 satin:5:7")
+  check_against_model("twill:6:7 sateen:8:{8 + extra} twill:4:5")
+  check_against_model("plain:3 satin:8:9 twill:4:{4 + extra} sateen:8:8")
 }
 
 test "repeats with several ranks match the model" {
   set_time_limit(120s)
   repeat = each(11, 13, 16)
-  satin = band("satin", repeat, repeat + each(0..11))
-  check_against_model([satin])
-  check_against_model([band("twill", 4, 5), satin])
+  satin = "satin:{repeat}:{repeat + each(0..11)}"
+  check_against_model(satin)
+  check_against_model("twill:4:5 {satin}")
 }
 
 test "two stripes that each have several ranks match the model" {
   set_time_limit(120s)
-  check_against_model([band("satin", 11, each(12, 14)), band("satin", 11, 13)])
+  check_against_model("satin:11:{each(12, 14)} satin:11:13")
 }
 
 test "a lower-ranked step is used only where it saves the design" {
   expect solved("satin:11:11 twill:11:11", 11, 15).stripes[0].step == 2
   expect solved("satin:11:11 twill:11:11", 11, 20).stripes[0].step is 3 | 4 | 7 | 8
-  check_against_model([band("satin", 11, each(11, 12, 16)), band("twill", 11, 11)])
+  check_against_model("satin:11:{each(11, 12, 16)} twill:11:11")
 }
 
 test "among lower-ranked steps too, scatter counts for more than clean borders" {
-  check_against_model([band("satin", 13, 13), band("twill", 13, 13)])
+  check_against_model("satin:13:13 twill:13:13")
 }
 
 test "heddles change the alignment only where that saves the design" {
@@ -215,26 +222,20 @@ test "heddles change the alignment only where that saves the design" {
 }
 
 // Compares the solver with the model at each span limit and shaft count that could matter.
-fn check_heddles_against_model(bands: [Band], heddles: Heddles) {
-  stripes = samples.stripes(written(bands))
+fn check_heddles_against_model(text: Str, heddles: Heddles) {
+  stripes = samples.stripes(text)
+  bands = model.read_bands(text)
   weavings = model.all_weavings(bands).filter(weaving => weaving.choices[0].1 == 0)
-  scores = weavings.map(
-    weaving => (
-      weaving.shaft_count_with(heddles),
-      Score {
-        span: weaving.longest_span(),
-        cost: (weaving.ranks, weaving.border_spans(bands).sum()),
-      },
-    )
-  )
-  counts = scores.map(((count, _)) => count).sorted()
+  scores = weavings.map(weaving => score_of(weaving, bands, heddles))
+  counts = scores.map(score => score.shafts).sorted()
 
-  for max_span in Set.of(scores.map(((_, score)) => score.span)) {
-    usual = weaving_of(solved(written(bands), Int.max_value(), max_span), weavings)
-    within_span = scores.filter(((_, score)) => score.span <= max_span)
-    fewest = within_span.map(((count, _)) => count).sorted()[0]
-    for shafts in counts[0] - 1..=scores[usual].0 {
-      found = Design.solve(stripes, Limits { shafts, max_span, heddles }) catch Rejection(why) {
+  for max_span in Set.of(scores.map(score => score.span)) {
+    usual = weaving_of(solved(text, Int.max_value(), max_span), weavings)
+    usual_shafts = scores[usual].shafts
+    fewest = scores.filter(score => score.span <= max_span).map(score => score.shafts).sorted()[0]
+    for shafts in counts[0] - 1..=usual_shafts {
+      limits = Limits { shafts, max_span, heddles }
+      found = Design.solve(stripes, limits) catch Rejection(why) {
         expect shafts < fewest and match why {
           :too_few_shafts(needed) => counts.all(count => count == needed)
           else => why == :too_few_shafts_within_span(fewest)
@@ -243,53 +244,30 @@ fn check_heddles_against_model(bands: [Band], heddles: Heddles) {
         continue
       }
 
-      at = weaving_of(found, weavings)
-      (count, score) = scores[at]
-      expect found.threading.lifts.size == count and count <= shafts and score.span <= max_span
-      expect within_span.all(((needed, other)) => needed > shafts or other.cost >= score.cost)
-      expect (at == usual) == (scores[usual].0 <= shafts)
+      check_is_best(found, limits, weavings, scores)
+      is_usual = weaving_of(found, weavings) == usual
+      expect is_usual == (usual_shafts <= shafts)
       expect found.realignment
-        == if at == usual {
-          none
-        } else {
-          Realignment { usual_shafts: scores[usual].0, is_best: true }
-        }
+        == if is_usual { none } else { Realignment { usual_shafts, is_best: true } }
     }
   }
-}
-
-fn weaving_of(found: Design, weavings: [model.Weaving]) -> Size {
-  choices = found.stripes.map(placed => (Int(placed.step), placed.first_tie))
-  weavings.find_where(weaving => weaving.choices == choices)
-    else panic("the model has no such weaving")
 }
 
 type FewHeddles = Int where 1 <= it <= 6
 
 test "any three short repeats match the model, with few heddles" (
-  bands: [ShortBand; 3],
+  stripes: [ShortStripe; 3],
   heddles: FewHeddles,
 ) {
   set_time_limit(120s)
-  check_heddles_against_model(bands.map(short => short.band()), heddles)
+  check_heddles_against_model(stripes.map(short => short.text()).join(" "), heddles)
 }
 
 test "stripes whose leftover threads could share shafts match the model" {
   set_time_limit(120s)
   extra = each(0..3)
   heddles = each(2..=4)
-  check_heddles_against_model(
-    [band("satin", 5, 6 + extra), band("twill", 5, 7), band("satin", 5, 8)],
-    heddles,
-  )
-  check_heddles_against_model([band("satin", 11, 13 + extra), band("twill", 11, 15)], heddles)
-  check_heddles_against_model(
-    [
-      band("sateen", 8, 10 + extra),
-      band("plain", 2, 3),
-      band("sateen", 8, 13),
-      band("plain", 2, 5),
-    ],
-    heddles,
-  )
+  check_heddles_against_model("satin:5:{6 + extra} twill:5:7 satin:5:8", heddles)
+  check_heddles_against_model("satin:11:{13 + extra} twill:11:15", heddles)
+  check_heddles_against_model("sateen:8:{10 + extra} plain:3 sateen:8:13 plain:5", heddles)
 }

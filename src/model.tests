@@ -1,7 +1,21 @@
 // A slow model, written from the spec, that weaves every choice of steps and alignments in full. It
 // must call none of the program's code.
 
+// The model's own reading of a stripe.
 pub data Band { weave: Text, repeat: Size, width: Size }
+
+// Reads stripes as they're written on the command line.
+pub fn read_bands(text: Str) -> List<Band> {
+  text.words().map(word => {
+    parts = word.split(':').list()
+    numbers = parts[1..].map(digits => digits.to_int() else panic("{word} isn't a stripe"))
+    Band {
+      weave: parts[0],
+      repeat: if parts[0] == "plain" { 2 } else { numbers[0] },
+      width: numbers[numbers.size - 1],
+    }
+  })
+}
 
 // One way to weave the bands, as a list of threads.
 pub data Weaving {
@@ -66,10 +80,8 @@ fn ranked_steps(band: Band) -> List<(Int, Int)> {
   scatters.map((step, own) => (step, Set.of(scatters.values()).count(other => other > own)))
 }
 
-pub fn Weaving.shaft_count(self) -> Int { Set.of(@threads).size }
-
 // Each thread joins the shaft of those that rise with it, or starts a fresh one if that's full.
-pub fn Weaving.shaft_count_with(self, heddles: Int) -> Int {
+pub fn Weaving.shaft_count(self, heddles: Int) -> Int {
   var free_heddles = Map<List<Bool>, Int>(), shafts = 0
   for thread in @threads {
     edit free = free_heddles.get_or_insert(thread, 0)
