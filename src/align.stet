@@ -51,8 +51,8 @@ pub fn arrange(stripes: [Stripe], max_span: Int) -> List<PlacedStripe>? {
   claim if result is none { nothing_fits(stripes, max_span) }
 
   // The top-ranked steps usually fit. Nothing can beat them then, and they're far fewer to search.
-  ring = best_ring(stripes.map(stripe => Choices.of(stripe).top_ranked()), max_span)
-    else best_ring(stripes.map(stripe => Choices.of(stripe)), max_span)
+  ring = cheapest_ring(stripes.map(stripe => Choices.of(stripe).top_ranked()), max_span)
+    else cheapest_ring(stripes.map(stripe => Choices.of(stripe)), max_span)
   ring?.stripes
 }
 
@@ -90,7 +90,7 @@ fn Choices.placed(self, number: Size) -> PlacedStripe {
 
 fn Choices.no_routes(self) -> List<Route?> { List.filled(@candidates.size * @stripe.repeat, none) }
 
-fn best_ring(choices: [Choices], max_span: Int) -> Ring? {
+fn cheapest_ring(choices: [Choices], max_span: Int) -> Ring? {
   claim if result is some(ring) { is_ring_of(ring.stripes, choices, max_span) }
   claim if result is some(ring) { starts_at_first_pick(ring.stripes) }
   claim if result is none {

@@ -1,4 +1,4 @@
-import ./samples { drawn, line, placed, stripes }
+import ./samples { cloth_from, line, placed, stripes }
 
 test "the cloth is as long as the least common multiple of its repeats" {
   expect common_repeat(stripes("satin:8:8 sateen:8:9")) == 8
@@ -16,6 +16,6 @@ test "a cloth too large to count is refused" {
 
 test "each stripe starts its weave at its own first thread" {
   cloth = Cloth.of([placed("plain:3", 1), placed("twill:4:4", 1, first_tie: 2)])
-  expect cloth == drawn([".#.##.#", "#.####.", ".#..###", "#.##.##"])
+  expect cloth == cloth_from([".#.##.#", "#.####.", ".#..###", "#.##.##"])
   expect cloth.row(1) == line("#.####.")
 }

@@ -69,21 +69,21 @@ pub type Rejection =
 pub data Undecided { usual_shafts: Int }
 
 // A way to set up the loom, whether or not the search would ever consider it. Only claims use it.
-pub data Draft {
+pub data Setup {
   stripes: List<PlacedStripe>,
   cloth: Cloth,
   threading: Threading,
   treadling: Treadling?,
 }
 
-pub spec fn Draft.weaves(self, stripes: [Stripe]) -> Bool {
+pub spec fn Setup.weaves(self, stripes: [Stripe]) -> Bool {
   is_arrangement_of(@stripes, stripes)
     and is_woven_from(@cloth, @stripes)
     and is_threaded_for(@threading, @cloth)
     and if @treadling is some(treadling) { treadling.weaves(@stripes, @cloth, @threading) }
 }
 
-pub spec fn Draft.keeps(self, limits: Limits) -> Bool {
+pub spec fn Setup.keeps(self, limits: Limits) -> Bool {
   spans.keeps_limit(@cloth, limits.max_span)
     and @threading.fills(limits.heddles)
     and @threading.lifts.size <= limits.shafts
@@ -100,9 +100,9 @@ pub spec fn Rejection.is_true_of(self, stripes: [Stripe], limits: Limits) -> Boo
       and every step: Int { not stripes[at].allows(step) }
     :too_few_shafts(needed) =>
       needed > limits.shafts and always_need(stripes, limits.heddles, needed)
-    :too_few_shafts_at_best(least) => least > limits.shafts and every draft: Draft {
-      if draft.weaves(stripes) and draft.threading.fills(limits.heddles) {
-        draft.threading.lifts.size >= least
+    :too_few_shafts_at_best(least) => least > limits.shafts and every setup: Setup {
+      if setup.weaves(stripes) and setup.threading.fills(limits.heddles) {
+        setup.threading.lifts.size >= least
       }
     }
     :too_few_shafts_within_span(needed) =>
@@ -131,17 +131,17 @@ pub spec fn Undecided.is_true_of(
   stripes: [Stripe],
   limits: Limits,
 ) -> Bool {
-  @usual_shafts > limits.shafts and every draft: Draft {
-    if draft.stripes == usual and draft.weaves(stripes) and draft.threading.fills(limits.heddles) {
-      draft.threading.lifts.size == @usual_shafts
+  @usual_shafts > limits.shafts and every setup: Setup {
+    if setup.stripes == usual and setup.weaves(stripes) and setup.threading.fills(limits.heddles) {
+      setup.threading.lifts.size == @usual_shafts
     }
   }
 }
 
 spec fn always_need(stripes: [Stripe], heddles: Int, shafts: Int) -> Bool {
-  every draft: Draft {
-    if draft.weaves(stripes) and draft.threading.fills(heddles) {
-      draft.threading.lifts.size == shafts
+  every setup: Setup {
+    if setup.weaves(stripes) and setup.threading.fills(heddles) {
+      setup.threading.lifts.size == shafts
     }
   }
 }
@@ -152,9 +152,9 @@ spec fn needs_at_most(
   heddles: Int,
   shafts: Int,
 ) -> Bool {
-  every draft: Draft {
-    if draft.stripes == placed and draft.weaves(stripes) and draft.threading.fills(heddles) {
-      draft.threading.lifts.size <= shafts
+  every setup: Setup {
+    if setup.stripes == placed and setup.weaves(stripes) and setup.threading.fills(heddles) {
+      setup.threading.lifts.size <= shafts
     }
   }
 }
@@ -168,11 +168,11 @@ spec fn is_fewest_shafts(stripes: [Stripe], limits: Limits, shafts: Int) -> Bool
 }
 
 spec fn need_within_span(stripes: [Stripe], limits: Limits, shafts: Int) -> Bool {
-  every draft: Draft {
-    if draft.weaves(stripes)
-        and draft.threading.fills(limits.heddles)
-        and borders.are_within(draft.stripes, limits.max_span) {
-      draft.threading.lifts.size >= shafts
+  every setup: Setup {
+    if setup.weaves(stripes)
+        and setup.threading.fills(limits.heddles)
+        and borders.are_within(setup.stripes, limits.max_span) {
+      setup.threading.lifts.size >= shafts
     }
   }
 }
@@ -182,8 +182,8 @@ spec fn is_fewest_treadles(stripes: [Stripe], treadles: Int) -> Bool {
   (any chosen: List<Foot> {
     keep_repeats_together(chosen, stripes) and is_treadle_count(treadles, stripes, chosen)
   })
-    and every draft: Draft {
-      if draft.weaves(stripes) and draft.treadling is some(treadling) {
+    and every setup: Setup {
+      if setup.weaves(stripes) and setup.treadling is some(treadling) {
         treadling.tie_up.size >= treadles
       }
     }
@@ -221,8 +221,8 @@ pub fn Design.solve(stripes: [Stripe], limits: Limits) -> Design {
   }
 
   // A design is rejected only if no way of weaving it would fit, and the reason given is true.
-  claim every draft: Draft {
-    if fails Rejection and draft.weaves(stripes) { not draft.keeps(limits) }
+  claim every setup: Setup {
+    if fails Rejection and setup.weaves(stripes) { not setup.keeps(limits) }
   }
 
   claim if fails Rejection(why) { why.is_true_of(stripes, limits) }
@@ -236,24 +236,24 @@ pub fn Design.solve(stripes: [Stripe], limits: Limits) -> Design {
   }
 
   // So a design that fits gets its draft, unless it has to be realigned or its grid is too large.
-  claim every draft: Draft {
-    if draft.weaves(stripes)
-        and draft.keeps(limits)
+  claim every setup: Setup {
+    if setup.weaves(stripes)
+        and setup.keeps(limits)
         and (limits.heddles == unlimited
-          or align.arrange(stripes, limits.max_span) == draft.stripes) {
+          or align.arrange(stripes, limits.max_span) == setup.stripes) {
       succeeds or fails TooLarge
     }
   }
 
   // A grid is refused as too large only if no memory could hold it.
-  claim every draft: Draft {
-    if fails TooLarge and draft.weaves(stripes) {
-      draft.cloth.threads.size * draft.cloth.pick_count > 1 << 48
+  claim every setup: Setup {
+    if fails TooLarge and setup.weaves(stripes) {
+      setup.cloth.threads.size * setup.cloth.pick_count > 1 << 48
     }
   }
 
-  proof true_rejections_rule_out_every_draft(stripes, limits)
-  proof every_draft_has_the_stripes_size(stripes)
+  proof true_rejections_rule_out_every_setup(stripes, limits)
+  proof every_setup_has_the_stripes_size(stripes)
   _ = common_repeat(stripes)  // Refuses a cloth that's too large, before any work is spent on it.
   if rejection_of_weaves(stripes, limits) is some(rejection) { fail rejection }
   chosen_feet = feet_within(stripes, limits)
@@ -266,7 +266,7 @@ pub fn Design.solve(stripes: [Stripe], limits: Limits) -> Design {
   threading = Threading.of(cloth, limits.heddles)
   var treadling: Treadling? = none
   if chosen_feet is some(chosen) {
-    spec threaded = Draft { stripes: placed, cloth, threading, treadling: none }
+    spec threaded = Setup { stripes: placed, cloth, threading, treadling: none }
     proof shared_shafts_have_one_foot(chosen, threaded, stripes)
     treadling = Treadling.of(chosen, placed, cloth, threading)
   }
@@ -309,7 +309,7 @@ fn rejection_of_weaves(stripes: [Stripe], limits: Limits) -> Rejection? {
   }
 
   tally = Tally.of(stripes, limits.heddles)
-  proof tally_counts_every_draft(tally, stripes)
+  proof tally_counts_every_setup(tally, stripes)
   least = tally.least()
   if least <= limits.shafts { return none }
   if tally.is_settled() { return :too_few_shafts(least) }
@@ -340,14 +340,14 @@ fn within_shafts(
       and (result.1 is none) == (result.0 == usual)
   }
 
-  claim every draft: Draft {
-    if draft.stripes == usual and draft.weaves(stripes) and draft.keeps(limits) {
+  claim every setup: Setup {
+    if setup.stripes == usual and setup.weaves(stripes) and setup.keeps(limits) {
       succeeds and result.0 == usual
     }
   }
 
   tally = Tally.of(stripes, limits.heddles)
-  proof tally_counts_every_draft(tally, stripes)
+  proof tally_counts_every_setup(tally, stripes)
   usual_shafts = tally.shafts_for(usual)
   if usual_shafts <= limits.shafts { return (usual, none) }
 
@@ -365,7 +365,7 @@ fn rejection_within_span(found: Fitting, limits: Limits) -> Rejection {
   proved require found.least > limits.shafts
   claim result.is_true_of(found.stripes, limits)
 
-  proof tally_counts_every_draft(found.tally, found.stripes)
+  proof tally_counts_every_setup(found.tally, found.stripes)
   if found.least == found.shafts {
     :too_few_shafts_within_span(found.least)
   } else {
@@ -389,13 +389,13 @@ fn feet_within(stripes: [Stripe], limits: Limits) -> List<Foot>? {
   needed = treadle_count(stripes, chosen)
   if needed <= treadles { return chosen }
 
-  prove every draft: Draft {
-    if draft.weaves(stripes) and draft.treadling is some(treadling) {
+  prove every setup: Setup {
+    if setup.weaves(stripes) and setup.treadling is some(treadling) {
       treadling.tie_up.size >= needed
     }
   } by {
-    if draft.treadling is some(treadling) {
-      no_treadling_has_fewer(draft, treadling, stripes, needed)
+    if setup.treadling is some(treadling) {
+      no_treadling_has_fewer(setup, treadling, stripes, needed)
     }
   }
 

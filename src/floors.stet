@@ -8,7 +8,7 @@ part proofs/floors
 import ./align { Graph, Placement }
 import ./budget { Budget, OverBudget }
 import ./stripe { PlacedStripe }
-import ./tally { Family, extras, fresh_shafts, tied_at }
+import ./tally { Family, extras, fresh_for_tie, tied_at }
 import ./threading { Heddles }
 
 // The ties that are marked get at least this many leftovers between them.
@@ -98,7 +98,7 @@ fn Supply.falls_short(
   for own in 0..min(fresh, (@most - @room).ceil_div(@heddles)) + 1 {
     invariant every loads: List<Int> {
       if @meets(demands, unmet, ties, fresh, loads) {
-        ties <= loads.size and fresh_shafts(loads[ties - 1], @room, @heddles) >= own
+        ties <= loads.size and fresh_for_tie(loads[ties - 1], @room, @heddles) >= own
       }
     }
 
@@ -186,7 +186,7 @@ fn fewest_on(family: Family, ties: [Bool], graph: Graph, edit budget: Budget) ->
       }
     }
 
-    onward = step_back(family, ties, layer.value, onward, fewest, edit budget)
+    onward = fewest_from_layer(family, ties, layer.value, onward, fewest, edit budget)
     fewest = onward.filter_map(threads => threads).min() else panic("some arrangement fits")
   }
 
@@ -194,7 +194,7 @@ fn fewest_on(family: Family, ties: [Bool], graph: Graph, edit budget: Budget) ->
 }
 
 // Turns the next layer's `onward` into this one's.
-fn step_back(
+fn fewest_from_layer(
   family: Family,
   ties: [Bool],
   layer: [Placement],

@@ -85,8 +85,8 @@ fn main() -> u8 {
 
   design = Design.solve(stripes, limits) catch e {
     return match e {
-      Rejection(why) => report_error(rejected, "rejected: {report.reason(why, limits)}")
-      Undecided(why) => report_error(undecided, "undecided: {report.doubt(why, limits)}")
+      Rejection(why) => report_error(rejected, "rejected: {report.rejection_text(why, limits)}")
+      Undecided(why) => report_error(undecided, "undecided: {report.undecided_text(why, limits)}")
       TooLarge(_) => report_error(bad_usage, "the cloth's grid is too large to hold in memory")
     }
   }
@@ -100,9 +100,9 @@ fn main() -> u8 {
 
   // This comes first, so that a closed pipe can't lose it.
   if design.realignment is some(realignment) {
-    io.print_error("satin: {report.notice(realignment)}")
+    io.print_error("satin: {report.realignment_text(realignment)}")
   }
 
-  Console.print(report.draft(design, with_lift_plan: options.lift_plan))
+  Console.print(report.draft_text(design, with_lift_plan: options.lift_plan))
   0
 }

@@ -14,8 +14,8 @@ import ./threading { Heddles }
 // A longer run seldom meets the next stripe within the span limit.
 const longest_run = 40
 
-// One arrangement.
-data Warp {
+// A placement for each stripe, and the totals that it's judged by.
+data Arrangement {
   numbers: List<Size>,  // Each stripe's placement in the graph.
   overflow: List<List<Int>>,  // For each tie of each family, its leftovers less its room.
   ranks: Int = 0,  // The totals to keep low: first the steps' ranks, and then the borders' spans.
@@ -54,7 +54,7 @@ pub fn toward_fewer_shafts(
       else panic("each stripe has a family")
   )
   var nudger = Nudger { graph, tally, family_of, rng: random.new(1), budget: Budget(work) }
-  var best = nudger.warp_of(ring)
+  var best = nudger.arrangement_of(ring)
   nudger.improve(edit best, floors, goal) catch OverBudget {} {}
 
   // The first stripe may have moved like any other.
@@ -63,22 +63,22 @@ pub fn toward_fewer_shafts(
   )
 }
 
-fn Nudger.warp_of(self, ring: [PlacedStripe]) -> Warp {
+fn Nudger.arrangement_of(self, ring: [PlacedStripe]) -> Arrangement {
   numbers: List<Size> = List.filled_by(ring.size, at => {
     @graph.layers[at].value.find_where(placement => placement.placed == ring[at])
       else panic("the graph has every placement")
   })
 
-  var warp = Warp {
+  var current = Arrangement {
     numbers,
     overflow: @tally.families.map(family => family.room.map(free => -free)),
   }
 
-  for at in 0..ring.size { @count_stripe(edit warp, at, 1) }
-  warp
+  for at in 0..ring.size { @count_stripe(edit current, at, 1) }
+  current
 }
 
-fn Nudger.improve(edit self, edit best: Warp, floors: [Int], goal: Int) {
+fn Nudger.improve(edit self, edit best: Arrangement, floors: [Int], goal: Int) {
   var round = 0, shafts = best.shafts(@tally)
   while shafts.sum() > goal {
     for family, floor in floors {
@@ -98,18 +98,18 @@ fn Nudger.improve(edit self, edit best: Warp, floors: [Int], goal: Int) {
 
 // Tries to get each family down to these shafts. The first round spoils the cloth no more than it
 // has to. Later ones try for longer, and every other one scrambles it first, to escape a dead end.
-fn Nudger.attempt(edit self, start: Warp, shafts: [Int], round: Int) -> Warp? {
+fn Nudger.attempt(edit self, start: Arrangement, shafts: [Int], round: Int) -> Arrangement? {
   @budget.spend(start.numbers.size + 4 * @tally.bytes())
-  var warp = copy start
+  var current = copy start
   if round > 0 and round % 2 == 0 {
-    for _ in 0..@rng.below(2 * warp.numbers.size) { @try_a_run(edit warp, _ => true) }
+    for _ in 0..@rng.below(2 * current.numbers.size) { @try_a_run(edit current, _ => true) }
   }
 
   tally = @tally
-  var score = warp.score(tally, shafts)
-  for _ in 0..warp.numbers.size * (20 + round * round) {
+  var score = current.score(tally, shafts)
+  for _ in 0..current.numbers.size * (20 + round * round) {
     if score.0 == 0 { break }
-    @try_a_run(edit warp, moved => {
+    @try_a_run(edit current, moved => {
       next = moved.score(tally, shafts)
       is_kept = if round == 0 { next <= score } else { next.0 <= score.0 }
       if is_kept { score = next }
@@ -117,39 +117,42 @@ fn Nudger.attempt(edit self, start: Warp, shafts: [Int], round: Int) -> Warp? {
     })
   }
 
-  if score.0 == 0 { warp } else { none }
+  if score.0 == 0 { current } else { none }
 }
 
 // Wins back what scatter and clean borders it can, without going over the goal.
-fn Nudger.tidy(edit self, edit warp: Warp, goal: Int) {
+fn Nudger.tidy(edit self, edit current: Arrangement, goal: Int) {
   tally = @tally
-  for _ in 0..1000 * warp.numbers.size {
-    cost = (warp.ranks, warp.spans)
+  for _ in 0..1000 * current.numbers.size {
+    cost = (current.ranks, current.spans)
     @try_a_run(
-      edit warp,
+      edit current,
       moved => (moved.ranks, moved.spans) <= cost and moved.shafts(tally).sum() <= goal,
     )
   }
 }
 
 // Moves a random run of stripes, and moves it back unless the result is to be kept.
-fn Nudger.try_a_run(edit self, edit warp: Warp, is_kept: fn(Warp) -> Bool) {
-  var run = @random_run(warp) else return
+fn Nudger.try_a_run(edit self, edit current: Arrangement, is_kept: fn(Arrangement) -> Bool) {
+  var run = @random_run(current) else return
   @budget.spend((100 + @tally.bytes() / 2) * (1 + run.numbers.size))
-  @exchange(edit warp, edit run)
-  if not is_kept(warp) { @exchange(edit warp, edit run) }
+  @exchange(edit current, edit run)
+  if not is_kept(current) { @exchange(edit current, edit run) }
 }
 
 // Follows random links from a random stripe, until one can meet the next stripe where it is.
-fn Nudger.random_run(edit self, warp: Warp) -> Run? {
-  count = warp.numbers.size
+fn Nudger.random_run(edit self, current: Arrangement) -> Run? {
+  count = current.numbers.size
   var run = Run { after: @rng.below(count), numbers: [] }
-  var number = warp.numbers[run.after]
+  var number = current.numbers[run.after]
   for ahead in 0..min(count, longest_run) {
     at = (run.after + ahead) % count
     placement = @graph.layers[at].value[number]
     @budget.spend(50 + min(placement.links.size, 700))
-    if ahead > 0 and placement.span_into(warp.numbers[(at + 1) % count]) is not none { return run }
+    if ahead > 0 and placement.span_into(current.numbers[(at + 1) % count]) is not none {
+      return run
+    }
+
     number = (try @rng.choice(placement.links)).to
     run.numbers.push(number)
   }
@@ -157,49 +160,48 @@ fn Nudger.random_run(edit self, warp: Warp) -> Run? {
   none
 }
 
-// Swaps the run's placements with the warp's, so doing it twice changes nothing.
-fn Nudger.exchange(self, edit warp: Warp, edit run: Run) {
-  @count_run(edit warp, run, -1)
+// Swaps the run's placements with the arrangement's, so doing it twice changes nothing.
+fn Nudger.exchange(self, edit current: Arrangement, edit run: Run) {
+  @count_run(edit current, run, -1)
   for ahead, edit number in run.numbers {
-    swap(edit number, edit warp.numbers[(run.after + 1 + ahead) % warp.numbers.size])
+    swap(edit number, edit current.numbers[(run.after + 1 + ahead) % current.numbers.size])
   }
 
-  @count_run(edit warp, run, 1)
+  @count_run(edit current, run, 1)
 }
 
-// Adds the stripes that are in the run's place to the warp's totals, or with a sign of -1, takes
-// them out.
-fn Nudger.count_run(self, edit warp: Warp, run: Run, sign: Int) {
+// Adds the stripes that are in the run's place to the totals, or with a sign of -1, takes them out.
+fn Nudger.count_run(self, edit current: Arrangement, run: Run, sign: Int) {
   for ahead in 0..=run.numbers.size {
-    @count_stripe(edit warp, (run.after + ahead) % warp.numbers.size, sign)
+    @count_stripe(edit current, (run.after + ahead) % current.numbers.size, sign)
   }
 }
 
 // A stripe counts with its right border.
-fn Nudger.count_stripe(self, edit warp: Warp, at: Size, sign: Int) {
-  placement = @graph.layers[at].value[warp.numbers[at]]
-  span = placement.span_into(warp.numbers[(at + 1) % warp.numbers.size])
-    else panic("a warp keeps the span limit")
-  warp.ranks += sign * placement.rank
-  warp.spans += sign * span
+fn Nudger.count_stripe(self, edit current: Arrangement, at: Size, sign: Int) {
+  placement = @graph.layers[at].value[current.numbers[at]]
+  span = placement.span_into(current.numbers[(at + 1) % current.numbers.size])
+    else panic("an arrangement keeps the span limit")
+  current.ranks += sign * placement.rank
+  current.spans += sign * span
 
   placed = placement.placed
-  edit overflow = warp.overflow[@family_of[at]]
+  edit overflow = current.overflow[@family_of[at]]
   for thread in 0..placed.stripe.width % placed.stripe.repeat {
     overflow[placed.tie_of(thread)] += sign
   }
 }
 
 // How many each family needs.
-fn Warp.shafts(self, tally: Tally) -> List<Int> {
+fn Arrangement.shafts(self, tally: Tally) -> List<Int> {
   List.filled_by(
     @overflow.size,
-    at => tally.families[at].shafts + fresh_shafts(@overflow[at], tally.heddles),
+    at => tally.families[at].shafts + fresh_for_family(@overflow[at], tally.heddles),
   )
 }
 
 // How many threads are in the way of these shafts, and then the cost.
-fn Warp.score(self, tally: Tally, shafts: [Int]) -> (Int, Int, Int) {
+fn Arrangement.score(self, tally: Tally, shafts: [Int]) -> (Int, Int, Int) {
   var threads = 0
   for at, family in tally.families {
     threads += threads_in_the_way(@overflow[at], shafts[at] - family.shafts, tally.heddles)
@@ -208,13 +210,13 @@ fn Warp.score(self, tally: Tally, shafts: [Int]) -> (Int, Int, Int) {
   (threads, @ranks, @spans)
 }
 
-fn fresh_shafts(overflow: [Int], heddles: Heddles) -> Int {
+fn fresh_for_family(overflow: [Int], heddles: Heddles) -> Int {
   overflow.sum(threads => max(threads, 0).ceil_div(heddles))
 }
 
 // About how many threads would have to move, to empty all but this many of the fresh shafts.
 fn threads_in_the_way(overflow: [Int], allowed: Int, heddles: Heddles) -> Int {
-  too_many = fresh_shafts(overflow, heddles) - allowed
+  too_many = fresh_for_family(overflow, heddles) - allowed
   if too_many <= 0 { return 0 }
 
   var on_last_shafts =

@@ -68,7 +68,8 @@ pub fn arrange_within(
 
   // As in `arrange`, nothing can beat the top-ranked steps if they fit.
   if top_ranked != choices
-      and Search.of(top_ranked, max_span, shafts, edit budget).best_ring(tally, edit budget)
+      and Search.of(top_ranked, max_span, shafts, edit budget)
+          .cheapest_that_fits(tally, edit budget)
         is some(ring) {
     return ring
   }
@@ -82,7 +83,7 @@ pub fn arrange_within(
     first_pick_is_enough(full, stripes, tally, placed)
   }
 
-  full.best_ring(tally, edit budget)
+  full.cheapest_that_fits(tally, edit budget)
 }
 
 fn Search.of(choices: [Choices], max_span: Int, shafts: Int, edit budget: Budget) -> Search {
@@ -123,7 +124,7 @@ fn pay_for_joins(left: Choices, right: Choices, edit budget: Budget) {
   budget.spend(borders.work_of_sliding(left.stripe, right.stripe), times: pairs)
 }
 
-fn Search.best_ring(self, tally: Tally, edit budget: Budget) -> List<PlacedStripe>? {
+fn Search.cheapest_that_fits(self, tally: Tally, edit budget: Budget) -> List<PlacedStripe>? {
   proved require awaits_any(tally, @choices())
   claim if succeeds and result is some(ring) { @fits(ring, tally) and starts_at_first_pick(ring) }
   claim if succeeds and result is none {
@@ -157,7 +158,7 @@ fn Search.best_ring(self, tally: Tally, edit budget: Budget) -> List<PlacedStrip
 
     budget.spend(300 + tally_bytes + min(leads.size / 1000, 800))  // A large heap is slower.
     lead = try leads.pop(is_more_promising)
-    position = @step_back(lead.tail.position, lead.number)
+    position = @position_before(lead.tail.position, lead.number)
     if seen.has(position) { continue }
     seen.add(position)
 
@@ -189,9 +190,9 @@ fn Chain.list(self) -> List<PlacedStripe> {
 
 fn is_more_promising(lead: Lead, other: Lead) -> Bool { lead.priority < other.priority }
 
-fn Search.step_back(self, from: Position, number: Size) -> Position {
-  proved require @can_step(from, number)
-  claim result.number == number and @is_step(from, result)
+fn Search.position_before(self, from: Position, number: Size) -> Position {
+  proved require @can_precede(from, number)
+  claim result.number == number and @is_one_stripe_back(from, result)
   claim every ring: List<PlacedStripe> {
     if @leads_to(ring, from, number) { @finishes(ring, result) }
   }
@@ -203,7 +204,7 @@ fn Search.step_back(self, from: Position, number: Size) -> Position {
 // Adds each placement of the stripe before the tail, unless it's sure to break a limit.
 fn Search.add_leads(self, edit leads: Heap<Lead>, tail: Frozen<Tail>, edit budget: Budget) {
   proved require @has(tail.position), tail.position.at > 0
-  claim @only_adds_steps(old leads.items(), leads.items(), tail.value)
+  claim @only_adds_leads(old leads.items(), leads.items(), tail.value)
   claim every ring: List<PlacedStripe> {
     if succeeds and @finishes(ring, tail.position) {
       @has_lead(leads.items(), ring, tail.position.at)
@@ -218,7 +219,7 @@ fn Search.add_leads(self, edit leads: Heap<Lead>, tail: Frozen<Tail>, edit budge
   budget.spend(300 + sliding * left.candidates.size)
   work_of_lead = 45 + from.tally.bytes() / 4
   for number, span in left.spans_into(@path[from.at].placed(from.number)) {
-    invariant @only_adds_steps(old leads.items(), leads.items(), tail.value)
+    invariant @only_adds_leads(old leads.items(), leads.items(), tail.value)
     invariant every ring: List<PlacedStripe> {
       every done in 0..number {
         if @leads_to(ring, from, done) { @has_lead(leads.items(), ring, from.at) }
@@ -226,15 +227,15 @@ fn Search.add_leads(self, edit leads: Heap<Lead>, tail: Frozen<Tail>, edit budge
     }
 
     prove every ring: List<PlacedStripe> {
-      if @leads_to(ring, from, number) { @can_step(from, number) }
+      if @leads_to(ring, from, number) { @can_precede(from, number) }
     } by {
-      ring_can_step(self, ring, from, number)
+      ring_can_be_followed(self, ring, from, number)
     }
 
     route = @routes[from.first][from.at - 1][number] else continue
     if span > @max_span { continue }
     budget.spend(work_of_lead)
-    tally = @step_back(from, number).tally
+    tally = @position_before(from, number).tally
     least = tally.least()
     if least > @shafts { continue }
 

@@ -7,7 +7,7 @@ import ./threading { Threading }
 import ./treadling { Treadling }
 
 // The steps, the stripes, the cloth grid, the shafts and how to lift them.
-pub fn draft(design: Design, with_lift_plan: Bool) -> Text {
+pub fn draft_text(design: Design, with_lift_plan: Bool) -> Text {
   var sections = List<Text>()
   if rankings(design.stripes) is some(section) { sections.push(section) }
   sections.append([stripe_table(design.stripes), grid(design), shaft_table(design.threading)])
@@ -132,17 +132,17 @@ fn spaced(numbers: [Size]) -> Text { numbers.map(number => "{number}").join(" ")
 
 fn counted_from_one(positions: [Size]) -> Text { positions.map(at => "{at + 1}").join(" ") }
 
-pub fn notice(realignment: Realignment) -> Text {
+pub fn realignment_text(realignment: Realignment) -> Text {
   caveat = if realignment.is_best { "" } else { ", and a better alignment may exist" }
   "realigned to fit the heddles: the usual design needs {realignment.usual_shafts} shafts{caveat}"
 }
 
-pub fn doubt(undecided: Undecided, limits: Limits) -> Text {
+pub fn undecided_text(undecided: Undecided, limits: Limits) -> Text {
   "no alignment was found for {limits.shafts} shafts, "
     + "and the usual design needs {undecided.usual_shafts}"
 }
 
-pub fn reason(rejection: Rejection, limits: Limits) -> Text {
+pub fn rejection_text(rejection: Rejection, limits: Limits) -> Text {
   match rejection {
     :no_satin_step(at, repeat) =>
       "stripe {at + 1}: no step makes a satin with a repeat of {repeat}; use 5, or 7 or more"

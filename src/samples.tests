@@ -11,7 +11,7 @@ pub fn placed(text: Str, step: Size, first_tie: Int = 0) -> PlacedStripe {
 // A # is a raised thread.
 pub fn line(text: Str) -> List<Bool> { text.bytes.map(cell => cell == '#') }
 
-pub fn drawn(rows: [Str]) -> Cloth {
+pub fn cloth_from(rows: [Str]) -> Cloth {
   threads = List.filled_by(rows[0].size, thread => rows.map(row => row[thread] == '#'))
   Cloth { threads, pick_count: rows.size }
 }

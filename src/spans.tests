@@ -1,4 +1,4 @@
-import ./samples { drawn, line }
+import ./samples { cloth_from, line }
 
 test "a span counts on either face" {
   expect longest_in(line("#.")) == 1
@@ -12,8 +12,8 @@ test "a span carries on across the repeat's edge" {
 }
 
 test "both threads and picks are measured" {
-  expect longest(drawn(["#.##", ".#.."])) == 3
-  expect longest(drawn(["#.", ".#", "#.", "#."])) == 3
+  expect longest(cloth_from(["#.##", ".#.."])) == 3
+  expect longest(cloth_from(["#.", ".#", "#.", "#."])) == 3
 }
 
 test "the longest span is the longest walk from any crossing" (

@@ -1,7 +1,7 @@
-import ./samples { drawn, placed }
+import ./samples { cloth_from, placed }
 
 test "threads that differ at just one pick get different shafts" {
-  expect Threading.of(drawn(["###", "...", "#.#"])).shaft_of == [0, 1, 0]
+  expect Threading.of(cloth_from(["###", "...", "#.#"])).shaft_of == [0, 1, 0]
 }
 
 test "weaves of one face and repeat share their shafts, whatever their steps" {

@@ -80,7 +80,7 @@ spec fn Supply.fresh_for(self, loads: [Int], ties: Int) -> Int {
   if ties == 0 {
     0
   } else {
-    @fresh_for(loads, ties - 1) + fresh_shafts(loads[ties - 1], @room, @heddles)
+    @fresh_for(loads, ties - 1) + fresh_for_tie(loads[ties - 1], @room, @heddles)
   }
 }
 

@@ -78,7 +78,7 @@ spec fn ends_with(ring: [PlacedStripe], from: Size, stripes: [PlacedStripe]) -> 
 }
 
 // Whether a route reaches this placement, and its border with the position keeps the span limit.
-spec fn Search.can_step(self, from: Position, number: Size) -> Bool {
+spec fn Search.can_precede(self, from: Position, number: Size) -> Bool {
   opaque
   @has(from)
     and from.at > 0
@@ -102,7 +102,7 @@ spec fn Search.can_end(self, from: Position, number: Size) -> Bool {
   }
 }
 
-spec fn Search.is_step(self, from: Position, to: Position) -> Bool {
+spec fn Search.is_one_stripe_back(self, from: Position, to: Position) -> Bool {
   @has(from)
     and @has(to)
     and to.first == from.first
@@ -125,7 +125,7 @@ proof fn tail_grows(
   tally: Tally,
 ) {
   require search.is_tail(tail.position, tail.stripes.items(), tally)
-  require search.can_step(tail.position, to.number), search.is_step(tail.position, to)
+  require search.can_precede(tail.position, to.number), search.is_one_stripe_back(tail.position, to)
   require stripes == [search.path[to.at].placement(to.number)] + tail.stripes.items()
   claim search.is_tail(to, stripes, tally)
 }
@@ -139,7 +139,7 @@ proof fn whole_tail_fits(
 ) {
   require search.is_tail(tail.position, tail.stripes.items(), tally),
     ends_with(ring, 1, tail.stripes.items())
-  require search.can_end(tail.position, to.number), search.is_step(tail.position, to)
+  require search.can_end(tail.position, to.number), search.is_one_stripe_back(tail.position, to)
   require search.is_tail(to, ring, tally), to.at == 0, awaits_any(tally, search.choices())
   claim search.fits(ring, tally) and starts_at_first_pick(ring)
 
@@ -152,9 +152,14 @@ spec fn awaits_any(tally: Tally, choices: [Choices]) -> Bool {
   }
 }
 
-proof fn ring_can_step(search: Search, ring: List<PlacedStripe>, from: Position, number: Size) {
+proof fn ring_can_be_followed(
+  search: Search,
+  ring: List<PlacedStripe>,
+  from: Position,
+  number: Size,
+) {
   require search.leads_to(ring, from, number)
-  claim search.can_step(from, number)
+  claim search.can_precede(from, number)
 
   spec start = from.first * search.path[0].stripe.repeat
   prove span_after(ring, from.at - 1) <= search.max_span
@@ -173,15 +178,15 @@ proof fn ring_can_step(search: Search, ring: List<PlacedStripe>, from: Position,
 
 spec fn Search.is_lead(self, lead: Lead, tally: Tally) -> Bool {
   @is_tail(lead.tail.position, lead.tail.stripes.items(), tally)
-    and @can_step(lead.tail.position, lead.number)
+    and @can_precede(lead.tail.position, lead.number)
     and @can_end(lead.tail.position, lead.number)
 }
 
-spec fn Search.only_adds_steps(self, before: [Lead], after: [Lead], tail: Tail) -> Bool {
+spec fn Search.only_adds_leads(self, before: [Lead], after: [Lead], tail: Tail) -> Bool {
   (every lead in before { after.has(lead) }) and every lead in after {
     before.has(lead)
       or (lead.tail.value == tail
-        and @can_step(tail.position, lead.number)
+        and @can_precede(tail.position, lead.number)
         and @can_end(tail.position, lead.number))
   }
 }

@@ -54,35 +54,35 @@ spec fn all_patterns(families: [(Face, Repeat)]) -> List<Pattern> {
   all_patterns(families[..families.size - 1]) + added
 }
 
-proof fn tally_counts_every_draft(tally: Tally, stripes: [Stripe]) {
+proof fn tally_counts_every_setup(tally: Tally, stripes: [Stripe]) {
   require tally.is_for(stripes)
-  claim every draft: Draft {
-    if draft.weaves(stripes) and draft.threading.fills(tally.heddles) {
-      draft.threading.lifts.size == tally.total(draft.stripes, stripes.size)
+  claim every setup: Setup {
+    if setup.weaves(stripes) and setup.threading.fills(tally.heddles) {
+      setup.threading.lifts.size == tally.total(setup.stripes, stripes.size)
     }
   } by {
-    each_pattern_has_its_own_shafts(draft, stripes, tally.kinds(), tally.heddles)
+    each_pattern_has_its_own_shafts(setup, stripes, tally.kinds(), tally.heddles)
   }
 }
 
 proof fn each_pattern_has_its_own_shafts(
-  draft: Draft,
+  setup: Setup,
   stripes: [Stripe],
   families: [(Face, Repeat)],
   heddles: Heddles,
 ) {
-  require draft.weaves(stripes), draft.threading.fills(heddles)
+  require setup.weaves(stripes), setup.threading.fills(heddles)
   require families.all_distinct(family => family)
   require every stripe in stripes { families.has((stripe.kind.face, stripe.repeat)) }
   require every family in families {
     any stripe in stripes { family == (stripe.kind.face, stripe.repeat) }
   }
 
-  claim draft.threading.lifts.size
-    == families.sum(((face, repeat)) => family_shafts(draft.stripes, face, repeat, heddles))
+  claim setup.threading.lifts.size
+    == families.sum(((face, repeat)) => family_shafts(setup.stripes, face, repeat, heddles))
 
-  picks = draft.cloth.pick_count
-  lifts = draft.threading.lifts
+  picks = setup.cloth.pick_count
+  lifts = setup.threading.lifts
   patterns = all_patterns(families)
   prove every pattern in patterns {
     pattern.is_possible(picks) and lifts.has(pattern.lift(picks))
@@ -90,7 +90,7 @@ proof fn each_pattern_has_its_own_shafts(
     if stripes.find_where(
       stripe => stripe.kind.face == pattern.face and stripe.repeat == pattern.repeat
     ) is some(at) {
-      stripe_has_pattern(draft.cloth, draft.stripes[at], threads_before(draft.stripes, at), pattern)
+      stripe_has_pattern(setup.cloth, setup.stripes[at], threads_before(setup.stripes, at), pattern)
     }
   }
 
@@ -102,29 +102,29 @@ proof fn each_pattern_has_its_own_shafts(
     patterns_lift_differently(a, b, picks)
   }
 
-  prove every x in 0..draft.cloth.threads.size {
-    any pattern in patterns { draft.cloth.threads[x] == pattern.lift(picks) }
+  prove every x in 0..setup.cloth.threads.size {
+    any pattern in patterns { setup.cloth.threads[x] == pattern.lift(picks) }
   } by {
-    at = cloth.stripe_at(draft.stripes, draft.stripes.size, x)
-    start = threads_before(draft.stripes, at)
-    thread_follows_pattern(draft.cloth, draft.stripes[at], start, x - start)
-    prove patterns.has(pattern_of(draft.stripes[at], x - start))
+    at = cloth.stripe_at(setup.stripes, setup.stripes.size, x)
+    start = threads_before(setup.stripes, at)
+    thread_follows_pattern(setup.cloth, setup.stripes[at], start, x - start)
+    prove patterns.has(pattern_of(setup.stripes[at], x - start))
   }
 
   each_shaft_has_one_pattern(lifts, patterns, picks)
   prove every pattern in patterns {
-    followers(lifts, pattern, picks) == pattern.shafts_in(draft.stripes, heddles)
+    followers(lifts, pattern, picks) == pattern.shafts_in(setup.stripes, heddles)
   } by {
     threading.like_threads_take_just_enough(
-      draft.threading,
-      draft.cloth,
+      setup.threading,
+      setup.cloth,
       heddles,
       pattern.lift(picks),
     )
-    cloth_has_like_threads(draft, stripes, pattern, stripes.size)
+    cloth_has_like_threads(setup, stripes, pattern, stripes.size)
   }
 
-  patterns_add_up_by_family(families, draft.stripes, heddles)
+  patterns_add_up_by_family(families, setup.stripes, heddles)
 }
 
 // How many of these threads or shafts follow the pattern.
@@ -170,25 +170,25 @@ proof fn each_shaft_has_one_pattern(lifts: [List<Bool>], patterns: [Pattern], pi
   }
 }
 
-proof fn cloth_has_like_threads(draft: Draft, stripes: [Stripe], pattern: Pattern, count: Int) {
-  require draft.weaves(stripes),
-    pattern.is_possible(draft.cloth.pick_count),
+proof fn cloth_has_like_threads(setup: Setup, stripes: [Stripe], pattern: Pattern, count: Int) {
+  require setup.weaves(stripes),
+    pattern.is_possible(setup.cloth.pick_count),
     0 <= count <= stripes.size
 
-  spec end = threads_before(draft.stripes, count)
-  claim end <= draft.cloth.threads.size
-    and followers(draft.cloth.threads[..end], pattern, draft.cloth.pick_count)
-      == like_threads(draft.stripes, count, pattern.face, pattern.repeat, pattern.tie)
+  spec end = threads_before(setup.stripes, count)
+  claim end <= setup.cloth.threads.size
+    and followers(setup.cloth.threads[..end], pattern, setup.cloth.pick_count)
+      == like_threads(setup.stripes, count, pattern.face, pattern.repeat, pattern.tie)
 
   decreases count
 
   if count > 0 {
-    cloth_has_like_threads(draft, stripes, pattern, count - 1)
-    last = draft.stripes[count - 1]
+    cloth_has_like_threads(setup, stripes, pattern, count - 1)
+    last = setup.stripes[count - 1]
     stripe_has_like_threads(
-      draft.cloth,
+      setup.cloth,
       last,
-      threads_before(draft.stripes, count - 1),
+      threads_before(setup.stripes, count - 1),
       pattern,
       last.stripe.width,
     )
@@ -256,38 +256,38 @@ proof fn patterns_lift_differently(a: Pattern, b: Pattern, picks: Size) {
 }
 
 // Threads that share a shaft follow one pattern, so their stripes have the same repeat.
-proof fn shared_shafts_have_one_foot(chosen: [Foot], draft: Draft, stripes: [Stripe]) {
-  require draft.weaves(stripes), keep_repeats_together(chosen, stripes)
-  claim give_shafts_one_foot(chosen, draft.stripes, draft.threading)
+proof fn shared_shafts_have_one_foot(chosen: [Foot], setup: Setup, stripes: [Stripe]) {
+  require setup.weaves(stripes), keep_repeats_together(chosen, stripes)
+  claim give_shafts_one_foot(chosen, setup.stripes, setup.threading)
 
-  prove every a, shaft in draft.threading.shaft_of {
-    every b, other in draft.threading.shaft_of {
+  prove every a, shaft in setup.threading.shaft_of {
+    every b, other in setup.threading.shaft_of {
       if shaft == other {
-        stripes[cloth.stripe_at(draft.stripes, draft.stripes.size, a)].repeat
-          == stripes[cloth.stripe_at(draft.stripes, draft.stripes.size, b)].repeat
+        stripes[cloth.stripe_at(setup.stripes, setup.stripes.size, a)].repeat
+          == stripes[cloth.stripe_at(setup.stripes, setup.stripes.size, b)].repeat
       }
     }
   } by {
     patterns_lift_differently(
-      pattern_at(draft, stripes, a),
-      pattern_at(draft, stripes, b),
-      draft.cloth.pick_count,
+      pattern_at(setup, stripes, a),
+      pattern_at(setup, stripes, b),
+      setup.cloth.pick_count,
     )
   }
 }
 
-spec fn pattern_at(draft: Draft, stripes: [Stripe], thread: Int) -> Pattern {
+spec fn pattern_at(setup: Setup, stripes: [Stripe], thread: Int) -> Pattern {
   opaque
 
-  require draft.weaves(stripes), 0 <= thread < draft.cloth.threads.size
-  claim result.is_possible(draft.cloth.pick_count)
-  claim result.lift(draft.cloth.pick_count) == draft.cloth.threads[thread]
-  claim result.repeat == stripes[cloth.stripe_at(draft.stripes, draft.stripes.size, thread)].repeat
+  require setup.weaves(stripes), 0 <= thread < setup.cloth.threads.size
+  claim result.is_possible(setup.cloth.pick_count)
+  claim result.lift(setup.cloth.pick_count) == setup.cloth.threads[thread]
+  claim result.repeat == stripes[cloth.stripe_at(setup.stripes, setup.stripes.size, thread)].repeat
 
-  at = cloth.stripe_at(draft.stripes, draft.stripes.size, thread)
-  start = threads_before(draft.stripes, at)
-  pattern = pattern_of(draft.stripes[at], thread - start)
-  thread_follows_pattern(draft.cloth, draft.stripes[at], start, thread - start)
-  stripe_has_pattern(draft.cloth, draft.stripes[at], start, pattern)
+  at = cloth.stripe_at(setup.stripes, setup.stripes.size, thread)
+  start = threads_before(setup.stripes, at)
+  pattern = pattern_of(setup.stripes[at], thread - start)
+  thread_follows_pattern(setup.cloth, setup.stripes[at], start, thread - start)
+  stripe_has_pattern(setup.cloth, setup.stripes[at], start, pattern)
   pattern
 }

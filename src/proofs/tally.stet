@@ -123,7 +123,7 @@ pub spec fn Family.awaits(self, ring: [PlacedStripe], count: Int) -> Bool {
     and every free in @room { 0 <= free <= @waiting_stripes }
 }
 
-pub spec fn fresh_shafts(threads: Int, room: Int, heddles: Heddles) -> Int {
+pub spec fn fresh_for_tie(threads: Int, room: Int, heddles: Heddles) -> Int {
   if threads <= room { 0 } else { (threads - room).ceil_div(heddles) }
 }
 
@@ -140,7 +140,7 @@ pub spec fn Family.fresh(
   claim result >= 0
 
   if 0 <= count <= ring.size and 0 <= tie < @room.size {
-    fresh_shafts(extras(ring, count, @face, @repeat, tie), @room[tie], heddles)
+    fresh_for_tie(extras(ring, count, @face, @repeat, tie), @room[tie], heddles)
   } else {
     0
   }
@@ -319,7 +319,7 @@ proof fn whole_repeats_come_first(family: Family, ring: [PlacedStripe], heddles:
 proof fn room_is_used_first(load: Int, more: Int, heddles: Heddles) {
   require load >= 0, more >= 0
   claim (load + more).ceil_div(heddles)
-    == load.ceil_div(heddles) + fresh_shafts(more, (-load).floor_mod(heddles), heddles)
+    == load.ceil_div(heddles) + fresh_for_tie(more, (-load).floor_mod(heddles), heddles)
 }
 
 // `room` is what each tie has left once the stripe is placed, or -1 if it needs a fresh shaft.

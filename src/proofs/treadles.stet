@@ -3,22 +3,22 @@
 part of design
 
 proof fn no_treadling_has_fewer(
-  draft: Draft,
+  setup: Setup,
   treadling: Treadling,
   stripes: [Stripe],
   treadles: Int,
 ) {
-  require draft.weaves(stripes), treadling.weaves(draft.stripes, draft.cloth, draft.threading)
+  require setup.weaves(stripes), treadling.weaves(setup.stripes, setup.cloth, setup.threading)
   require feet.need_at_least(stripes, treadles)
   claim treadling.tie_up.size >= treadles
 
   if treadling.feet[0] == :either {
-    used = first_treadles(draft, treadling, stripes, :either, 0)
+    used = first_treadles(setup, treadling, stripes, :either, 0)
     pigeonhole_in_range(used, treadle => treadle, 0, treadling.tie_up.size)
     prove holds_whole_repeats(used.size, stripes)
   } else {
-    left = first_treadles(draft, treadling, stripes, :left, 0)
-    right = first_treadles(draft, treadling, stripes, :right, 1)
+    left = first_treadles(setup, treadling, stripes, :left, 0)
+    right = first_treadles(setup, treadling, stripes, :right, 1)
     pigeonhole_in_range(left + right, treadle => treadle, 0, treadling.tie_up.size)
     prove feet.are_periods_of_split(left.size, right.size, stripes)
   }
@@ -35,7 +35,7 @@ spec fn presses_at(treadling: Treadling, foot: Foot, place: Int) -> Bool {
 
 // The treadles that a foot presses before its stripes first start again together.
 spec fn first_treadles(
-  draft: Draft,
+  setup: Setup,
   treadling: Treadling,
   stripes: [Stripe],
   foot: Foot,
@@ -43,22 +43,22 @@ spec fn first_treadles(
 ) -> List<Size> {
   opaque
 
-  require draft.weaves(stripes), treadling.weaves(draft.stripes, draft.cloth, draft.threading)
+  require setup.weaves(stripes), treadling.weaves(setup.stripes, setup.cloth, setup.threading)
   require presses_at(treadling, foot, place)
   claim feet.is_period(result.size, stripes, treadling.feet, foot)
-    and result.size <= draft.cloth.pick_count
+    and result.size <= setup.cloth.pick_count
   claim every treadle in result {
     treadle < treadling.tie_up.size and treadling.tie_up[treadle].foot == foot
   }
 
   claim result.all_distinct(treadle => treadle)
 
-  picks = least_period(stripes, treadling.feet, foot, draft.cloth.pick_count)
+  picks = least_period(stripes, treadling.feet, foot, setup.cloth.pick_count)
   prove every a in 0..picks {
     every b in 0..a { treadling.pressed[a][place] != treadling.pressed[b][place] }
   } by {
     if treadling.pressed[a][place] == treadling.pressed[b][place] {
-      same_treadle_is_a_period_apart(draft, treadling, stripes, foot, place, a, b)
+      same_treadle_is_a_period_apart(setup, treadling, stripes, foot, place, a, b)
     }
   }
 
@@ -77,7 +77,7 @@ spec fn least_period(stripes: [Stripe], chosen: [Foot], foot: Foot, period: Int)
 }
 
 proof fn same_treadle_is_a_period_apart(
-  draft: Draft,
+  setup: Setup,
   treadling: Treadling,
   stripes: [Stripe],
   foot: Foot,
@@ -85,9 +85,9 @@ proof fn same_treadle_is_a_period_apart(
   a: Int,
   b: Int,
 ) {
-  require is_arrangement_of(draft.stripes, stripes),
-    treadling.weaves(draft.stripes, draft.cloth, draft.threading)
-  require presses_at(treadling, foot, place), 0 <= b < a < draft.cloth.pick_count
+  require is_arrangement_of(setup.stripes, stripes),
+    treadling.weaves(setup.stripes, setup.cloth, setup.threading)
+  require presses_at(treadling, foot, place), 0 <= b < a < setup.cloth.pick_count
   require treadling.pressed[a][place] == treadling.pressed[b][place]
   claim feet.is_period(a - b, stripes, treadling.feet, foot)
 
@@ -95,11 +95,11 @@ proof fn same_treadle_is_a_period_apart(
     if treadling.feet[at] == foot { (a - b) % stripe.repeat == 0 }
   } by {
     // The thread that's tied at one of the picks has to be tied at the other.
-    placed = draft.stripes[at]
+    placed = setup.stripes[at]
     inside = placed.thread_tied_by(a % stripe.repeat)
-    thread = threads_before(draft.stripes, at) + inside
-    cloth.thread_is_in_stripe(draft.stripes, draft.stripes.size, at, inside)
-    shaft = draft.threading.shaft_of[thread]
+    thread = threads_before(setup.stripes, at) + inside
+    cloth.thread_is_in_stripe(setup.stripes, setup.stripes.size, at, inside)
+    shaft = setup.threading.shaft_of[thread]
 
     // The other foot's treadle makes no difference to it.
     prove treadling.ties_only_to(foot, shaft)
