@@ -7,6 +7,7 @@ part graph, realign, proofs/align, proofs/graph, proofs/realign
 
 import ./borders { are_within, border_span, span_after }
 import ./budget { Budget, check_memory }
+import ./cost { Cost }
 import ./multiples
 import ./stripe { PlacedStripe, Stripe, is_arrangement_of, starts_at_first_pick }
 import ./tally { Tally, is_slid, sliding_keeps_total }
@@ -21,11 +22,6 @@ type Choices { stripe: Stripe, candidates: List<Candidate> }
 // A way to carry on into the next stripe within the limit: with that candidate, and a first tie
 // that's `slide` picks further along, give or take any multiple of `period`.
 data Join { candidate: Size, slide: Size, period: Size, span: Int }
-
-// The totals to keep low. Scatter comes first, and then the spans across borders.
-data Cost { ranks: Int = 0, spans: Int = 0 }
-
-Cost is Ordered
 
 // The cheapest way found to a placement, and the placement before it. A placement's own rank is
 // counted as the route leaves it.
@@ -258,7 +254,7 @@ fn cross_border(
       route = routes[previous] else continue
       proof index_splits(candidate, tie, left.stripe.repeat)
 
-      so_far = Cost { ..route.cost, ranks: route.cost.ranks + rank }
+      so_far = route.cost.plus(Cost { ranks: rank })
       if to_beat is some(highest) and so_far >= highest { continue }
       follow_joins(edit extended, previous, so_far, tie, joins, right)
       work += 3 * joins.size * ties_per_join
@@ -294,7 +290,7 @@ inline fn follow_joins(
   claim has_followed(old extended, extended, previous, tie, joins, right)
 
   for join in joins {
-    cost = Cost { ..so_far, spans: so_far.spans + join.span }
+    cost = so_far.plus(Cost { spans: join.span })
     follow_join(edit extended, Route { cost, previous }, tie, join, right)
   }
 }

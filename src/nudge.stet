@@ -5,6 +5,7 @@
 import random
 import ./align { Graph }
 import ./budget { Budget, OverBudget }
+import ./cost { Cost }
 import ./stripe {
   PlacedStripe, Stripe, begun_at_first_tie, is_arrangement_of, starts_at_first_pick,
 }
@@ -16,11 +17,15 @@ const longest_run = 40
 
 // A placement for each stripe, and the totals that it's judged by.
 data Arrangement {
-  numbers: List<Size>,  // Each stripe's placement in the graph.
+  numbers: List<Size>,        // Each stripe's placement in the graph.
   overflow: List<List<Int>>,  // For each tie of each family, its leftovers less its room.
-  ranks: Int = 0,  // The totals to keep low: first the steps' ranks, and then the borders' spans.
-  spans: Int = 0,
+  cost: Cost = Cost {},
 }
+
+// How far an arrangement is from fitting some shafts, and then its cost. Lower is better.
+data Score { threads_in_the_way: Int, cost: Cost }
+
+Score is Ordered
 
 // Other placements for the stripes that follow this one.
 data Run { after: Size, numbers: List<Size> }
@@ -108,27 +113,29 @@ fn Nudger.attempt(edit self, start: Arrangement, shafts: [Int], round: Int) -> A
   tally = @tally
   var score = current.score(tally, shafts)
   for _ in 0..current.numbers.size * (20 + round * round) {
-    if score.0 == 0 { break }
+    if score.threads_in_the_way == 0 { break }
     @try_a_run(edit current, moved => {
       next = moved.score(tally, shafts)
-      is_kept = if round == 0 { next <= score } else { next.0 <= score.0 }
+      is_kept = if round == 0 {
+        next <= score
+      } else {
+        next.threads_in_the_way <= score.threads_in_the_way
+      }
+
       if is_kept { score = next }
       is_kept
     })
   }
 
-  if score.0 == 0 { current } else { none }
+  if score.threads_in_the_way == 0 { current } else { none }
 }
 
 // Wins back what scatter and clean borders it can, without going over the goal.
 fn Nudger.tidy(edit self, edit current: Arrangement, goal: Int) {
   tally = @tally
   for _ in 0..1000 * current.numbers.size {
-    cost = (current.ranks, current.spans)
-    @try_a_run(
-      edit current,
-      moved => (moved.ranks, moved.spans) <= cost and moved.shafts(tally).sum() <= goal,
-    )
+    cost = current.cost
+    @try_a_run(edit current, moved => moved.cost <= cost and moved.shafts(tally).sum() <= goal)
   }
 }
 
@@ -182,8 +189,7 @@ fn Nudger.count_stripe(self, edit current: Arrangement, at: Size, sign: Int) {
   placement = @graph.layers[at].value[current.numbers[at]]
   span = placement.span_into(current.numbers[(at + 1) % current.numbers.size])
     else panic("an arrangement keeps the span limit")
-  current.ranks += sign * placement.rank
-  current.spans += sign * span
+  current.cost = current.cost.plus(Cost { ranks: sign * placement.rank, spans: sign * span })
 
   placed = placement.placed
   edit overflow = current.overflow[@family_of[at]]
@@ -200,14 +206,13 @@ fn Arrangement.shafts(self, tally: Tally) -> List<Int> {
   )
 }
 
-// How many threads are in the way of these shafts, and then the cost.
-fn Arrangement.score(self, tally: Tally, shafts: [Int]) -> (Int, Int, Int) {
+fn Arrangement.score(self, tally: Tally, shafts: [Int]) -> Score {
   var threads = 0
   for at, family in tally.families {
     threads += threads_in_the_way(@overflow[at], shafts[at] - family.shafts, tally.heddles)
   }
 
-  (threads, @ranks, @spans)
+  Score { threads_in_the_way: threads, cost: @cost }
 }
 
 fn fresh_for_family(overflow: [Int], heddles: Heddles) -> Int {

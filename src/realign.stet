@@ -17,7 +17,18 @@ data Tail { position: Position, cost: Cost, stripes: Chain }
 type Chain = end | link(first: PlacedStripe, rest: Frozen<Chain>)
 
 // A placement to try before a tail. Most are never tried, so they share their tail.
-data Lead { tail: Frozen<Tail>, number: Size, priority: (Cost, Size, Int, Int) }
+data Lead { tail: Frozen<Tail>, number: Size, priority: Priority }
+
+// The lead that's lowest in these, taken in order, is tried first. Many rings cost the same, and
+// following the longest and roomiest tail finishes one soonest.
+data Priority {
+  cost: Cost,  // Of the cheapest whole ring with this lead, if there were shafts to spare.
+  stripes_left: Size,
+  least_shafts: Int,
+  crowding: Int,  // The tally's room, negated.
+}
+
+Priority is Ordered
 
 type Search {
   path: List<Choices>,
@@ -171,7 +182,7 @@ fn Search.cheapest_that_fits(self, tally: Tally, edit budget: Budget) -> List<Pl
 
     check_memory(@bytes + 56 * leads.size + (300 + 2 * tally_bytes) * seen.size)
     route = @routes[position.first][position.at][position.number] else panic("a lead has a route")
-    cost = lead.priority.0.minus(route.cost)
+    cost = lead.priority.cost.minus(route.cost)
     @add_leads(edit leads, Frozen.of(Tail { position, cost, stripes }), edit budget)
   }
 }
@@ -241,20 +252,16 @@ fn Search.add_leads(self, edit leads: Heap<Lead>, tail: Frozen<Tail>, edit budge
 
     rank = left.candidates[number / left.stripe.repeat].rank
     cost = tail.cost.plus(Cost { ranks: rank, spans: span })
+    priority = Priority {
+      cost: cost.plus(route.cost),
+      stripes_left: from.at,
+      least_shafts: least,
+      crowding: -tally.room(),
+    }
 
-    // Many rings cost the same. Following the longest and roomiest tail finishes one soonest.
-    priority = (cost.plus(route.cost), from.at, least, -tally.room())
     budget.spend(90)
     leads.push(Lead { tail, number, priority }, is_more_promising)
   }
-}
-
-fn Cost.plus(self, other: Cost) -> Cost {
-  Cost { ranks: @ranks + other.ranks, spans: @spans + other.spans }
-}
-
-fn Cost.minus(self, other: Cost) -> Cost {
-  Cost { ranks: @ranks - other.ranks, spans: @spans - other.spans }
 }
 
 // The longest span across the border, from each placement into the next stripe.
