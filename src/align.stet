@@ -28,6 +28,19 @@ data Join { candidate: Size, slide: Size, period: Size, span: Int }
 data Route { cost: Cost, previous: Size }
 data Ring { cost: Cost, stripes: List<PlacedStripe> }
 
+// The ways around the ring that keep the span limit.
+type Circuit {
+  path: List<Choices>,            // The first stripe comes again at the end, to close the ring.
+  joins: List<List<List<Join>>>,  // For each border, from each of its left stripe's candidates.
+  max_span: ProofOnly<Int>,
+}
+  claim is_joined_path(@path, @joins, @max_span)
+
+// The route to each placement of one stripe, or of each stripe. How many tries it takes to find
+// them can't be foreseen, so they're counted for a search that has a budget to pay from.
+data Crossing { routes: List<Route?>, tries: Int }
+data Lap { routes: List<List<Route?>>, tries: Int }
+
 // Whether this arranges the stripes with no span across a border that's over the limit.
 pub spec fn fits(placed: [PlacedStripe], stripes: [Stripe], max_span: Int) -> Bool {
   is_arrangement_of(placed, stripes) and are_within(placed, max_span)
@@ -93,17 +106,15 @@ fn cheapest_ring(choices: [Choices], max_span: Int) -> Ring? {
     every stripes: List<PlacedStripe> { not is_ring_of(stripes, choices, max_span) }
   }
 
-  // The first stripe comes again at the end, to close the ring.
-  path = choices + [choices[0]]
-  joins = List.filled_by(choices.size, at => allowed_joins(path[at], path[at + 1], max_span))
+  circuit = Circuit.of(choices, max_span)
+  first = circuit.path[0]
 
   // Sliding the whole cloth changes nothing, so the first stripe needs only one first tie.
-  starts = List.filled_by(path[0].candidates.size, candidate => path[0].number(candidate, 0))
-  limit: ProofOnly<Int> = proof_only(max_span)
-  rings = starts.filter_map(start => ring_from(start, path, joins, limit))
+  starts = List.filled_by(first.candidates.size, candidate => first.number(candidate, 0))
+  rings = starts.filter_map(start => circuit.ring_from(start))
   prove every ring in rings { starts_at_first_pick(ring.stripes) }
   prove if rings.is_empty() {
-    every start in starts { ring_from(start, path, joins, limit) is none }
+    every start in starts { circuit.ring_from(start) is none }
   }
 
   prove every ring in rings { is_ring_of(ring.stripes, choices, max_span) }
@@ -111,11 +122,19 @@ fn cheapest_ring(choices: [Choices], max_span: Int) -> Ring? {
     if is_ring_of(stripes, choices, max_span) { not rings.is_empty() }
   } by {
     slid = slid_to_first_pick(stripes, choices, max_span)
-    candidate = path[0].candidate_of(slid[0])
-    prove path[0].placement(starts[candidate]) == slid[0]
+    candidate = first.candidate_of(slid[0])
+    prove first.placement(starts[candidate]) == slid[0]
   }
 
   rings.min_by(ring => ring.cost)
+}
+
+fn Circuit.of(choices: [Choices], max_span: Int) -> Circuit {
+  claim result.path == choices + [choices[0]] and result.max_span == max_span
+
+  path = choices + [choices[0]]
+  joins = List.filled_by(choices.size, at => allowed_joins(path[at], path[at + 1], max_span))
+  Circuit { path, joins, max_span: proof_only(max_span) }
 }
 
 // The joins from each of the left stripe's candidates.
@@ -154,86 +173,68 @@ fn joins_from(before: PlacedStripe, right: Choices, max_span: Int) -> List<Join>
 }
 
 // The best ring that starts and ends with this placement of the first stripe.
-fn ring_from(
-  start: Size,
-  path: [Choices],
-  joins: [List<List<Join>>],
-  max_span: ProofOnly<Int>,
-) -> Ring? {
-  proved require is_joined_path(path, joins, max_span)
-  claim if result is some(ring) { is_ring_of(ring.stripes, path[..joins.size], max_span) }
-  claim if result is some(ring) { ring.stripes[0] == path[0].placement(start) }
-  claim start < path[0].count() and every stripes: List<PlacedStripe> {
-    if is_ring_of(stripes, path[..joins.size], max_span)
-        and stripes[0] == path[0].placement(start) {
+fn Circuit.ring_from(self, start: Size) -> Ring? {
+  claim if result is some(ring) { is_ring_of(ring.stripes, @path[..@joins.size], @max_span) }
+  claim if result is some(ring) { ring.stripes[0] == @path[0].placement(start) }
+  claim start < @path[0].count() and every stripes: List<PlacedStripe> {
+    if is_ring_of(stripes, @path[..@joins.size], @max_span)
+        and stripes[0] == @path[0].placement(start) {
       result is not none
     }
   }
 
-  var work = 0
-  routes = routes_from(start, path, joins, max_span, edit work)
+  routes = @lap_from(start).routes
   prove every other: List<PlacedStripe> {
-    if is_ring_of(other, path[..joins.size], max_span) and other[0] == path[0].placement(start) {
-      routes[joins.size][start] is not none
+    if is_ring_of(other, @path[..@joins.size], @max_span)
+        and other[0] == @path[0].placement(start) {
+      routes[@joins.size][start] is not none
     }
   } by {
-    ring_is_reached(start, path, routes, max_span, other, joins.size, start)
+    ring_is_reached(start, @path, routes, @max_span, other, @joins.size, start)
   }
 
-  closed = try routes[joins.size][start]
+  closed = try routes[@joins.size][start]
   var stripes = List<PlacedStripe>(), number = start
-  for at in reverse 0..joins.size {
-    invariant stripes.size == joins.size - at
-    invariant number < path[at].count() and routes[at][number] is not none
-    invariant is_traced_back(path, path[0].placement(start), stripes, max_span)
-    invariant path[at].placement(number) == (stripes.last() else path[0].placement(start))
+  for at in reverse 0..@joins.size {
+    invariant stripes.size == @joins.size - at
+    invariant number < @path[at].count() and routes[at][number] is not none
+    invariant is_traced_back(@path, @path[0].placement(start), stripes, @max_span)
+    invariant @path[at].placement(number) == (stripes.last() else @path[0].placement(start))
 
     route = routes[at + 1][number] else panic("a route comes from a placement that was reached")
     number = route.previous
-    stripes.push(path[at].placed(number))
+    stripes.push(@path[at].placed(number))
   }
 
-  proof traced_ring_fits(path, stripes, max_span)
+  proof traced_ring_fits(@path, stripes, @max_span)
   Ring { cost: closed.cost, stripes: stripes.reversed() }
 }
 
 // The cheapest route from this placement of the first stripe to each placement of each stripe.
-// Its work can't be foreseen, so it adds that up as it goes, in a Budget's units.
-fn routes_from(
-  start: Size,
-  path: [Choices],
-  joins: [List<List<Join>>],
-  max_span: ProofOnly<Int>,
-  edit work: Int,
-) -> List<List<Route?>> {
-  proved require is_joined_path(path, joins, max_span)
-  claim result.size == path.size and are_routes_from(start, path, result, max_span)
+fn Circuit.lap_from(self, start: Size) -> Lap {
+  claim result.routes.size == @path.size and are_routes_from(start, @path, result.routes, @max_span)
 
-  var routes: List<List<Route?>> = [path[0].no_routes()]
+  var routes: List<List<Route?>> = [@path[0].no_routes()], tries = 0
   routes[0][start] = Route { cost: Cost {}, previous: start }
-  for at, border in joins {
-    invariant routes.size == at + 1 and are_routes_from(start, path, routes, max_span)
+  for at, border in @joins {
+    invariant routes.size == at + 1 and are_routes_from(start, @path, routes, @max_span)
 
-    routes.push(cross_border(routes[at], path[at], border, path[at + 1], edit work))
+    crossing = cross_border(routes[at], @path[at], border, @path[at + 1])
+    tries += crossing.tries
+    routes.push(crossing.routes)
   }
 
-  routes
+  Lap { routes, tries }
 }
 
 // Extends the routes to the left stripe's placements into routes to the right one's.
-fn cross_border(
-  routes: [Route?],
-  left: Choices,
-  border: [List<Join>],
-  right: Choices,
-  edit work: Int,
-) -> List<Route?> {
+fn cross_border(routes: [Route?], left: Choices, border: [List<Join>], right: Choices) -> Crossing {
   require routes.size == left.candidates.size * left.stripe.repeat,
     border.size == left.candidates.size
-  claim follows_only_joins(routes, left, border, right, result)
-  claim follows_all_joins(routes, left, border, right, result, routes.size)
+  claim follows_only_joins(routes, left, border, right, result.routes)
+  claim follows_all_joins(routes, left, border, right, result.routes, routes.size)
 
-  var extended = right.no_routes()
+  var extended = right.no_routes(), tries = 0
   ties_per_join = right.stripe.repeat / right.stripe.repeat.gcd(left.stripe.repeat)
   for candidate, joins in border {
     // Once every placement has a route, most of the later candidates can't improve on any of them.
@@ -257,11 +258,11 @@ fn cross_border(
       so_far = route.cost.plus(Cost { ranks: rank })
       if to_beat is some(highest) and so_far >= highest { continue }
       follow_joins(edit extended, previous, so_far, tie, joins, right)
-      work += 3 * joins.size * ties_per_join
+      tries += joins.size * ties_per_join
     }
   }
 
-  extended
+  Crossing { routes: extended, tries }
 }
 
 // This is none until every placement has been reached.

@@ -102,28 +102,25 @@ fn Search.of(choices: [Choices], max_span: Int, shafts: Int, edit budget: Budget
     result.choices() == choices and result.max_span == max_span and result.shafts == shafts
   }
 
-  path = choices + [choices[0]]
   var bytes = 0
   for at, left in choices {
-    right = path[at + 1]
+    right = choices[(at + 1) % choices.size]
     pay_for_joins(left, right, edit budget)
 
     // For each placement, there's up to a join to each candidate, and a route from each start.
     placements = left.candidates.size * left.stripe.repeat
-    bytes += 500 + 40 * placements * (right.candidates.size + path[0].candidates.size)
+    bytes += 500 + 40 * placements * (right.candidates.size + choices[0].candidates.size)
     check_memory(bytes)
   }
 
-  joins = List.filled_by(choices.size, at => allowed_joins(path[at], path[at + 1], max_span))
-  limit: ProofOnly<Int> = proof_only(max_span)
-  routes = List.filled_by(path[0].candidates.size, first => {
-    var work = 0
-    found = routes_from(path[0].number(first, 0), path, joins, limit, edit work)
-    budget.spend(work)
-    found
+  circuit = Circuit.of(choices, max_span)
+  routes = List.filled_by(choices[0].candidates.size, first => {
+    lap = circuit.lap_from(choices[0].number(first, 0))
+    budget.spend(3, times: lap.tries)
+    lap.routes
   })
 
-  Search { path, routes, max_span, shafts, bytes }
+  Search { path: circuit.path, routes, max_span, shafts, bytes }
 }
 
 fn pay_for_choices(stripes: [Stripe], edit budget: Budget) {
