@@ -194,17 +194,16 @@ fn loose_ends(placed: PlacedStripe, side: Side) -> List<LooseEnd> {
   claim result.size == placed.stripe.repeat
   claim every pick, end in result { end.is_end_of(placed.row(pick), side) }
 
-  weave = placed.weave()
   (outermost, inward) = match side {
     :left => (0, 1)
     :right => (placed.stripe.width - 1, -1)
   }
 
-  List.filled_by(weave.repeat, pick => {
-    is_raised = weave.is_raised(outermost, pick)
+  List.filled_by(placed.stripe.repeat, pick => {
+    is_raised = placed.is_raised(outermost, pick)
     var length = 1
     proof pick_changes_face(placed, pick, 0)
-    while weave.is_raised(outermost + inward * length, pick) == is_raised {
+    while placed.is_raised(outermost + inward * length, pick) == is_raised {
       invariant every at in 0..placed.stripe.width {
         if (at - outermost).abs() < length { placed.row(pick)[at] == is_raised }
       }

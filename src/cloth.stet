@@ -2,8 +2,9 @@
 part proofs/cloth
 
 import ./multiples
-import ./stripe { PlacedStripe, Stripe, starts_at_first_pick, ties_carry_on }
-import ./weave { each_row_has_one_binding_point, is_binding_point }
+import ./stripe {
+  PlacedStripe, Stripe, each_row_has_one_binding_point, starts_at_first_pick, ties_carry_on,
+}
 
 const addressable_bytes = 1 << 48
 
@@ -154,9 +155,8 @@ fn weave_threads(placed: PlacedStripe, picks: Size) -> List<List<Bool>> {
     every y in 0..picks { result[x][y] == placed.rises(x, y) }
   }
 
-  weave = placed.weave()
   width = placed.stripe.width
-  List.filled_by(width, thread => List.filled_by(picks, pick => weave.is_raised(thread, pick)))
+  List.filled_by(width, thread => List.filled_by(picks, pick => placed.is_raised(thread, pick)))
 }
 
 // Which threads are raised over one pick.

@@ -1,9 +1,9 @@
-// A stripe as the designer asks for it, before its step and alignment are chosen.
+// A stripe as the designer asks for it, and as it's woven once its step and alignment are chosen.
 part proofs/stripe
 
 import ./multiples
 import ./steps
-import ./weave { Face, Repeat, Weave, each_row_has_one_binding_point, is_binding_point }
+import ./weave { Face, Repeat }
 
 pub table Kind | face: Face | is_scattered: Bool {
   satin        | :warp      | true
@@ -62,7 +62,8 @@ pub fn Stripe.steps_by_rank(self) -> List<List<Size>> {
   if @kind.is_scattered { steps.ranks(@repeat).map(rank => rank.steps) } else { [[1]] }
 }
 
-// A stripe whose step and alignment have been chosen.
+// A stripe whose step and alignment have been chosen. `first_tie` is the pick that ties its thread
+// 0, so changing that slides the stripe lengthwise.
 pub data PlacedStripe { stripe: Stripe, step: Size, first_tie: Int }
   where 0 < step < stripe.repeat, step.gcd(stripe.repeat) == 1, 0 <= first_tie < stripe.repeat
 
@@ -76,17 +77,6 @@ pub fn Stripe.with_each_step(self) -> List<PlacedStripe> {
 
   @steps_by_rank()
     .flat_map(equals => equals.map(step => PlacedStripe { stripe: self, step, first_tie: 0 }))
-}
-
-pub fn PlacedStripe.weave(self) -> Weave {
-  claim result.repeat == @stripe.repeat
-  claim every thread: Size {
-    every pick: Size {
-      @rises(thread, pick) == (is_binding_point(result, thread, pick) == (result.face == :weft))
-    }
-  }
-
-  Weave { face: @stripe.kind.face, repeat: @stripe.repeat, step: @step, first_tie: @first_tie }
 }
 
 // The pick that ties one of the stripe's threads in the first repeat.
@@ -109,7 +99,7 @@ pub spec fn PlacedStripe.thread_tied_by(self, pick: Int) -> Int {
   require 0 <= pick < @stripe.repeat
   claim 0 <= result < @stripe.repeat and @tie(result) == pick
 
-  each_row_has_one_binding_point(@weave(), pick)
+  each_row_has_one_binding_point(self, pick)
   range_list(0, @stripe.repeat).find_where(thread => @tie(thread) == pick) else 0
 }
 
@@ -118,6 +108,16 @@ pub spec fn PlacedStripe.rises(self, thread: Int, pick: Int) -> Bool {
   opaque
   is_tied = @tie(thread) == pick % @stripe.repeat
   is_tied == (@stripe.kind == :sateen)
+}
+
+pub fn PlacedStripe.is_raised(self, thread: Size, pick: Size) -> Bool {
+  claim result == @rises(thread, pick)
+
+  is_tied = @tie_of(thread) == pick % @stripe.repeat
+  match @stripe.kind.face {
+    :warp => not is_tied
+    :weft => is_tied
+  }
 }
 
 // Whether these are the stripes that were asked for, in order, each with a step that it may use.

@@ -29,6 +29,28 @@ test "no text crashes the parser" (text: Text) {
   _ = parse(text) catch _ { return }
 }
 
+// One row of text for each pick, in which a # is a raised thread.
+fn picture_of(placed: PlacedStripe) -> List<Text> {
+  List.filled_by(placed.stripe.repeat, pick => {
+    List
+      .filled_by(placed.stripe.width, thread => if placed.is_raised(thread, pick) {
+        "#"
+      } else {
+        "."
+      })
+      .join("")
+  })
+}
+
+test "each tie is a step along from its neighbor's" {
+  expect picture_of(samples.placed("satin:5:5", 2)) == [".####", "###.#", "#.###", "####.", "##.##"]
+}
+
+test "a weft face rises only at its ties, which start at the first tie" {
+  expect picture_of(samples.placed("sateen:5:5", 2, first_tie: 1))
+    == ["..#..", "#....", "...#.", ".#...", "....#"]
+}
+
 test "beginning at the first tie moves the earlier picks to the end" {
   start = each(0..5)
   ring = [

@@ -42,11 +42,10 @@ proof fn row_is_bound_once(cells: [Bool], placed: PlacedStripe, from: Int, pick:
   require every at, cell in cells { cell == placed.rises(from + at, pick) }
   claim has_just_one(cells, placed.stripe.kind == :sateen)
 
-  onward = PlacedStripe { ..placed, first_tie: placed.tie(from) }.weave()
+  onward = PlacedStripe { ..placed, first_tie: placed.tie(from) }
   each_row_has_one_binding_point(onward, pick % cells.size)
   prove every at in 0..cells.size {
-    is_binding_point(onward, at, pick % cells.size)
-      == (cells[at] == (placed.stripe.kind == :sateen))
+    (onward.tie(at) == pick % cells.size) == (cells[at] == (placed.stripe.kind == :sateen))
   } by {
     ties_carry_on(placed, from, at)
   }

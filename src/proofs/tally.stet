@@ -192,10 +192,7 @@ proof fn a_repeat_has_each_tie_once(placed: PlacedStripe, threads: Int, tie: Int
 
   if threads > 0 {
     a_repeat_has_each_tie_once(placed, threads - 1, tie)
-    weave.each_row_has_one_binding_point(placed.weave(), tie)
-    prove weave.is_binding_point(placed.weave(), placed.thread_tied_by(tie), tie)
-    prove weave.is_binding_point(placed.weave(), threads - 1, tie)
-      == (placed.tie(threads - 1) == tie)
+    stripe.each_row_has_one_binding_point(placed, tie)
   }
 }
 
