@@ -101,7 +101,7 @@ fn Family.of(stripes: [Stripe], face: Face, repeat: Repeat, heddles: Heddles) ->
     one_shaft_has_room_for_all(stripes, face, repeat, heddles)
   }
 
-  members = stripes.filter(stripe => stripe.kind.face == face and stripe.repeat == repeat)
+  members = stripes.filter(stripe => is_in_family(stripe, face, repeat))
   load = members.sum(stripe => stripe.width / repeat)
   waiting_stripes = members.count(stripe => stripe.width % repeat > 0)
   prove every ring: List<PlacedStripe> {
@@ -126,8 +126,10 @@ fn Family.of(stripes: [Stripe], face: Face, repeat: Repeat, heddles: Heddles) ->
   }
 }
 
-pub fn Family.has(self, stripe: Stripe) -> Bool {
-  stripe.kind.face == @face and stripe.repeat == @repeat
+pub fn Family.has(self, stripe: Stripe) -> Bool { is_in_family(stripe, @face, @repeat) }
+
+fn is_in_family(stripe: Stripe, face: Face, repeat: Repeat) -> Bool {
+  stripe.kind.face == face and stripe.repeat == repeat
 }
 
 // How many leftovers the stripe has, if it's in this family.
