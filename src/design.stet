@@ -1,4 +1,10 @@
 // Turns a designer's stripes into a cloth that fits her loom, or says why there's none.
+//
+// This file has the design, and the steps that solve it. The rest of the module is in its parts:
+// - outcomes has the limits that go in, and what can come out instead of the usual design.
+// - terms defines the words that the claims use.
+// - shafts judges the shafts, and blame finds the border to name in a rejection.
+part outcomes, terms, shafts, blame
 part proofs/rejections, proofs/shafts, proofs/treadles
 
 import ./align
@@ -17,15 +23,6 @@ import ./tally { Tally, family_shafts, like_threads, tied_at }
 import ./threading { Heddles, Threading, is_threaded_for, unlimited }
 import ./treadling { Treadling, give_shafts_one_foot }
 import ./weave { Face, Repeat }
-
-// Only a floor loom has treadles.
-pub data Limits { shafts: Int, max_span: Int, treadles: Int? = none, heddles: Heddles = unlimited }
-
-// Why a design isn't the usual one, which is the one that a loom with shafts to spare would get.
-pub data Realignment {
-  usual_shafts: Int,
-  is_best: Bool,  // Whether it's known that no better arrangement fits.
-}
 
 pub type Design {
   pub readonly limits: Limits,
@@ -52,162 +49,6 @@ pub type Design {
   // The first pick ties the first thread. A tied thread is up in a sateen, and otherwise down.
   claim starts_at_first_pick(@stripes)
   claim @cloth.threads[0][0] == (@stripes[0].stripe.kind == :sateen)
-
-// Stripes are given by their positions, from 0.
-pub type Rejection =
-  | no_satin_step(at: Size, repeat: Int)
-  | too_few_shafts(needed: Int)
-  | too_few_shafts_at_best(least: Int)  // No arrangement needs fewer, and some may need more.
-  | too_few_shafts_within_span(needed: Int)  // The fewest of any that keeps the span limit.
-  | too_few_shafts_within_span_at_best(least: Int)  // None that keeps the span limit needs fewer.
-  | too_few_treadles(needed: Int)
-  | span_in_stripe(at: Size, span: Int)
-  | span_across_border(left: Size, right: Size, span: Int)  // No arrangement does better there.
-  | span_across_some_border(span: Int)  // Each border can do better, but not all at once.
-
-// No arrangement was found that fits the loom's shafts, but there may be one.
-pub data Undecided { usual_shafts: Int }
-
-// A way to set up the loom, whether or not the search would ever consider it. Only claims use it.
-pub data Setup {
-  stripes: List<PlacedStripe>,
-  cloth: Cloth,
-  threading: Threading,
-  treadling: Treadling?,
-}
-
-pub spec fn Setup.weaves(self, stripes: [Stripe]) -> Bool {
-  is_arrangement_of(@stripes, stripes)
-    and is_woven_from(@cloth, @stripes)
-    and is_threaded_for(@threading, @cloth)
-    and if @treadling is some(treadling) { treadling.weaves(@stripes, @cloth, @threading) }
-}
-
-pub spec fn Setup.keeps(self, limits: Limits) -> Bool {
-  spans.keeps_limit(@cloth, limits.max_span)
-    and @threading.fills(limits.heddles)
-    and @threading.lifts.size <= limits.shafts
-    and if limits.treadles is some(treadles) {
-      @treadling is some(treadling) and treadling.tie_up.size <= treadles
-    }
-}
-
-// Whether all that a rejection tells the designer is so.
-pub spec fn Rejection.is_true_of(self, stripes: [Stripe], limits: Limits) -> Bool {
-  match self {
-    :no_satin_step(at, repeat) => at < stripes.size
-      and stripes[at].repeat == repeat
-      and every step: Int { not stripes[at].allows(step) }
-    :too_few_shafts(needed) =>
-      needed > limits.shafts and always_need(stripes, limits.heddles, needed)
-    :too_few_shafts_at_best(least) => least > limits.shafts and every setup: Setup {
-      if setup.weaves(stripes) and setup.threading.fills(limits.heddles) {
-        setup.threading.lifts.size >= least
-      }
-    }
-    :too_few_shafts_within_span(needed) =>
-      needed > limits.shafts and is_fewest_shafts(stripes, limits, needed)
-    :too_few_shafts_within_span_at_best(least) =>
-      least > limits.shafts and need_within_span(stripes, limits, least)
-    :too_few_treadles(needed) => limits.treadles is some(treadles)
-      and needed > treadles
-      and is_fewest_treadles(stripes, needed)
-    :span_in_stripe(at, span) =>
-      span > limits.max_span and at < stripes.size and span == stripes[at].repeat - 1
-    :span_across_border(left, right, span) => span > limits.max_span
-      and left < stripes.size
-      and right == (left + 1) % stripes.size
-      and is_least_limit(stripes, span)
-      and is_unavoidable(stripes, left, span)
-    :span_across_some_border(span) => span > limits.max_span and is_least_limit(stripes, span)
-  }
-}
-
-// Whether the usual arrangement needs just the shafts that the designer is told, and the loom has
-// fewer.
-pub spec fn Undecided.is_true_of(
-  self,
-  usual: [PlacedStripe],
-  stripes: [Stripe],
-  limits: Limits,
-) -> Bool {
-  @usual_shafts > limits.shafts and every setup: Setup {
-    if setup.stripes == usual and setup.weaves(stripes) and setup.threading.fills(limits.heddles) {
-      setup.threading.lifts.size == @usual_shafts
-    }
-  }
-}
-
-spec fn always_need(stripes: [Stripe], heddles: Int, shafts: Int) -> Bool {
-  every setup: Setup {
-    if setup.weaves(stripes) and setup.threading.fills(heddles) {
-      setup.threading.lifts.size == shafts
-    }
-  }
-}
-
-spec fn needs_at_most(
-  placed: [PlacedStripe],
-  stripes: [Stripe],
-  heddles: Int,
-  shafts: Int,
-) -> Bool {
-  every setup: Setup {
-    if setup.stripes == placed and setup.weaves(stripes) and setup.threading.fills(heddles) {
-      setup.threading.lifts.size <= shafts
-    }
-  }
-}
-
-// Whether some arrangement within the span limit does with this many shafts, and none has fewer.
-spec fn is_fewest_shafts(stripes: [Stripe], limits: Limits, shafts: Int) -> Bool {
-  (any placed: List<PlacedStripe> {
-    align.fits(placed, stripes, limits.max_span)
-      and needs_at_most(placed, stripes, limits.heddles, shafts)
-  }) and need_within_span(stripes, limits, shafts)
-}
-
-spec fn need_within_span(stripes: [Stripe], limits: Limits, shafts: Int) -> Bool {
-  every setup: Setup {
-    if setup.weaves(stripes)
-        and setup.threading.fills(limits.heddles)
-        and borders.are_within(setup.stripes, limits.max_span) {
-      setup.threading.lifts.size >= shafts
-    }
-  }
-}
-
-// Whether some choice of feet does with this many treadles, and no treadling has fewer.
-spec fn is_fewest_treadles(stripes: [Stripe], treadles: Int) -> Bool {
-  (any chosen: List<Foot> {
-    keep_repeats_together(chosen, stripes) and is_treadle_count(treadles, stripes, chosen)
-  })
-    and every setup: Setup {
-      if setup.weaves(stripes) and setup.treadling is some(treadling) {
-        treadling.tie_up.size >= treadles
-      }
-    }
-}
-
-spec fn weaves_keep(stripes: [Stripe], max_span: Int) -> Bool {
-  every stripe in stripes { stripe.repeat - 1 <= max_span }
-}
-
-// Whether this limit would do, and no lower one would.
-spec fn is_least_limit(stripes: [Stripe], span: Int) -> Bool {
-  weaves_keep(stripes, span)
-    and align.nothing_fits(stripes, span - 1)
-    and any placed: List<PlacedStripe> { align.fits(placed, stripes, span) }
-}
-
-// Whether every arrangement has a span at least this long across the stripe's right border.
-spec fn is_unavoidable(stripes: [Stripe], left: Int, span: Int) -> Bool {
-  require 0 <= left < stripes.size
-
-  every placed: List<PlacedStripe> {
-    if is_arrangement_of(placed, stripes) { borders.span_after(placed, left) >= span }
-  }
-}
 
 pub fn Design.solve(stripes: [Stripe], limits: Limits) -> Design {
   require stripes.size > 0
@@ -320,59 +161,6 @@ fn rejection_of_weaves(stripes: [Stripe], limits: Limits) -> Rejection? {
   rejection_within_span(Fitting.of(start, stripes, limits.max_span, tally, limits.shafts), limits)
 }
 
-// Keeps the usual arrangement unless it fills too many shafts.
-fn within_shafts(
-  usual: List<PlacedStripe>,
-  stripes: [Stripe],
-  limits: Limits,
-) -> (List<PlacedStripe>, Realignment?) {
-  require stripes.size > 0
-  proved require align.fits(usual, stripes, limits.max_span), starts_at_first_pick(usual)
-  claim if fails Rejection(why) { why.is_true_of(stripes, limits) }
-  claim if fails Undecided(why) {
-    why.is_true_of(usual, stripes, limits) and stripes.sum(stripe => stripe.width) > limits.heddles
-  }
-
-  claim if succeeds {
-    align.fits(result.0, stripes, limits.max_span)
-      and starts_at_first_pick(result.0)
-      and needs_at_most(result.0, stripes, limits.heddles, limits.shafts)
-      and (result.1 is none) == (result.0 == usual)
-  }
-
-  claim every setup: Setup {
-    if setup.stripes == usual and setup.weaves(stripes) and setup.keeps(limits) {
-      succeeds and result.0 == usual
-    }
-  }
-
-  tally = Tally.of(stripes, limits.heddles)
-  proof tally_counts_every_setup(tally, stripes)
-  usual_shafts = tally.shafts_for(usual)
-  if usual_shafts <= limits.shafts { return (usual, none) }
-
-  found = Fitting.of(usual, stripes, limits.max_span, tally, limits.shafts)
-  if found.shafts <= limits.shafts {
-    return (found.ring, Realignment { usual_shafts, is_best: found.is_best })
-  }
-
-  if found.least <= limits.shafts { fail Undecided { usual_shafts } }
-  fail rejection_within_span(found, limits)
-}
-
-fn rejection_within_span(found: Fitting, limits: Limits) -> Rejection {
-  proved require found.max_span == limits.max_span, found.tally.heddles == limits.heddles
-  proved require found.least > limits.shafts
-  claim result.is_true_of(found.stripes, limits)
-
-  proof tally_counts_every_setup(found.tally, found.stripes)
-  if found.least == found.shafts {
-    :too_few_shafts_within_span(found.least)
-  } else {
-    :too_few_shafts_within_span_at_best(found.least)
-  }
-}
-
 // Each stripe's foot, if the loom has treadles. It fails if it has too few.
 fn feet_within(stripes: [Stripe], limits: Limits) -> List<Foot>? {
   require stripes.size > 0
@@ -400,51 +188,4 @@ fn feet_within(stripes: [Stripe], limits: Limits) -> List<Foot>? {
   }
 
   fail Rejection.too_few_treadles(needed)
-}
-
-// Gives the least limit that would do, and the first border, if any, that always needs all of it.
-fn rejection_at_border(stripes: [Stripe], limits: Limits) -> Rejection {
-  proved require weaves_keep(stripes, limits.max_span), align.nothing_fits(stripes, limits.max_span)
-  claim result.is_true_of(stripes, limits)
-
-  // The worst border usually sets the least limit, so starting from there saves most of the search.
-  at_best = List.filled_by(stripes.size, left => unavoidable_span(stripes, left))
-  worst = at_best.max() else panic("there's at least one stripe")
-  span = least_limit(stripes, max(limits.max_span, worst - 1))
-  if stripes.size == 1 { return :span_across_border(0, 0, span) }  // It's the only border.
-  left = at_best.find(span) else return :span_across_some_border(span)
-  :span_across_border(left, (left + 1) % stripes.size, span)
-}
-
-// The best that a stripe's right border could do, if each side were placed just to suit it.
-fn unavoidable_span(stripes: [Stripe], left: Size) -> Int {
-  require left < stripes.size
-  claim is_unavoidable(stripes, left, result)
-
-  borders.least_span(stripes[left], stripes[(left + 1) % stripes.size])
-}
-
-fn least_limit(stripes: [Stripe], max_span: Int) -> Int {
-  proved require weaves_keep(stripes, max_span), align.nothing_fits(stripes, max_span)
-  claim result > max_span and is_least_limit(stripes, result)
-
-  var best = align.arrange(stripes, Int.max_value()) else panic("with no limit, any alignment fits")
-  var too_short = max_span
-  loop {
-    invariant is_arrangement_of(best, stripes)
-    invariant too_short >= max_span and align.nothing_fits(stripes, too_short)
-
-    span = borders.longest_span(best)
-
-    // The least limit is above `too_short`, and no more than `span`.
-    prove align.fits(best, stripes, span) and not align.fits(best, stripes, too_short)
-
-    if span == too_short + 1 { return span }
-
-    halfway = (too_short + span) / 2
-    match align.arrange(stripes, halfway) {
-      some(better) => best = better
-      none => too_short = halfway
-    }
-  }
 }
