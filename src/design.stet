@@ -96,10 +96,12 @@ pub fn Design.solve(stripes: [Stripe], limits: Limits) -> Design {
   proof true_rejections_rule_out_every_setup(stripes, limits)
   proof every_setup_has_the_stripes_size(stripes)
   _ = common_repeat(stripes)  // Refuses a cloth that's too large, before any work is spent on it.
-  if rejection_of_weaves(stripes, limits) is some(rejection) { fail rejection }
+  if fault_in_a_stripe(stripes, limits) is some(rejection) { fail rejection }
+  tally = Tally.of(stripes, limits.heddles)
+  if tally.least() > limits.shafts { fail rejection_for_shafts(tally, stripes, limits) }
   chosen_feet = feet_within(stripes, limits)
   usual = align.arrange(stripes, limits.max_span) else fail rejection_at_border(stripes, limits)
-  (placed, realignment) = within_shafts(usual, stripes, limits)
+  Fitted { placed, realignment } = fit_to_shafts(usual, tally, stripes, limits)
 
   prove placed.map(chosen => chosen.stripe) == stripes
   cloth = Cloth.of(placed)
@@ -135,9 +137,8 @@ pub fn Design.shafts_up(self, pick: Size) -> List<Size> {
   @threading.shafts_up(pick)
 }
 
-// Finds a fault that no choice of steps or alignment could mend.
-fn rejection_of_weaves(stripes: [Stripe], limits: Limits) -> Rejection? {
-  require stripes.size > 0
+// Finds a stripe whose own weave can't be used, whatever is beside it.
+fn fault_in_a_stripe(stripes: [Stripe], limits: Limits) -> Rejection? {
   claim if result is some(why) { why.is_true_of(stripes, limits) }
   claim if result is none { weaves_keep(stripes, limits.max_span) }
 
@@ -149,16 +150,7 @@ fn rejection_of_weaves(stripes: [Stripe], limits: Limits) -> Rejection? {
     if stripe.repeat - 1 > limits.max_span { return :span_in_stripe(at, stripe.repeat - 1) }
   }
 
-  tally = Tally.of(stripes, limits.heddles)
-  proof tally_counts_every_setup(tally, stripes)
-  least = tally.least()
-  if least <= limits.shafts { return none }
-  if tally.is_settled() { return :too_few_shafts(least) }
-
-  // A loom with just `least` shafts may well be rejected too, so look for a count that would do.
-  start = fitting.any_within_span(stripes, limits.max_span, tally)
-    else return :too_few_shafts_at_best(least)
-  rejection_within_span(Fitting.of(start, stripes, limits.max_span, tally, limits.shafts), limits)
+  none
 }
 
 // Each stripe's foot, if the loom has treadles. It fails if it has too few.
