@@ -7,11 +7,11 @@ fn rejection_at_border(stripes: [Stripe], limits: Limits) -> Rejection {
   claim result.is_true_of(stripes, limits)
 
   // The worst border usually sets the least limit, so starting from there saves most of the search.
-  at_best = List.filled_by(stripes.size, left => unavoidable_span(stripes, left))
-  worst = at_best.max() else panic("there's at least one stripe")
+  unavoidable = List.filled_by(stripes.size, left => unavoidable_span(stripes, left))
+  worst = unavoidable.max() else panic("there's at least one stripe")
   span = least_limit(stripes, max(limits.max_span, worst - 1))
   if stripes.size == 1 { return :span_across_border(0, 0, span) }  // It's the only border.
-  left = at_best.find(span) else return :span_across_some_border(span)
+  left = unavoidable.find(span) else return :span_across_some_border(span)
   :span_across_border(left, (left + 1) % stripes.size, span)
 }
 

@@ -16,7 +16,8 @@ test "a design may use every shaft and the whole span limit" {
 }
 
 test "one shaft too few is rejected" {
-  expect solved("satin:8:8 sateen:8:8 twill:8:8 plain:2", 17, 99) fails Rejection.too_few_shafts(18)
+  expect rejection("satin:8:8 sateen:8:8 twill:8:8 plain:2", 17, 99)
+    == :too_few_shafts(18, :exactly, :all_of_them)
 }
 
 test "a weave's own span can be over the limit" {
@@ -56,14 +57,15 @@ test "no border is blamed if each could do better at another's cost" {
 
 test "a rejection names a weave's fault first, then the shafts, and then a border" {
   expect rejection("satin:5:5 satin:8:8", 12, 6) == :span_in_stripe(1, 7)
-  expect rejection("satin:5:5 satin:8:8", 12, 7) == :too_few_shafts(13)
+  expect rejection("satin:5:5 satin:8:8", 12, 7) == :too_few_shafts(13, :exactly, :all_of_them)
   expect rejection("satin:5:5 satin:8:8", 13, 7) == :span_across_border(0, 1, 11)
 }
 
 test "too few treadles are named after the shafts, and before a border" {
   stripes = samples.stripes("satin:5:5 satin:8:8")
   tight = Limits { shafts: 13, max_span: 7, treadles: 12 }
-  expect Design.solve(stripes, Limits { ..tight, shafts: 12 }) fails Rejection.too_few_shafts(13)
+  smaller = Limits { ..tight, shafts: 12 }
+  expect Design.solve(stripes, smaller) fails Rejection.too_few_shafts(13, :exactly, :all_of_them)
   expect Design.solve(stripes, tight) fails Rejection.too_few_treadles(13)
   expect Design.solve(stripes, Limits { ..tight, treadles: 13 }) fails Rejection.span_across_border(
     0,
@@ -119,7 +121,7 @@ fn check_against_model(text: Str) {
   shafts = scores[0].shafts
 
   expect scores.all(score => score.shafts == shafts)
-  expect rejection(text, shafts - 1, least) == :too_few_shafts(shafts)
+  expect rejection(text, shafts - 1, least) == :too_few_shafts(shafts, :exactly, :all_of_them)
 
   // A border is to blame if it needs the least limit in every weaving.
   at_fault = List
@@ -237,8 +239,8 @@ fn check_heddles_against_model(text: Str, heddles: Heddles) {
       limits = Limits { shafts, max_span, heddles }
       found = Design.solve(stripes, limits) catch Rejection(why) {
         expect shafts < fewest and match why {
-          :too_few_shafts(needed) => counts.all(count => count == needed)
-          else => why == :too_few_shafts_within_span(fewest)
+          :too_few_shafts(needed, :exactly, :all_of_them) => counts.all(count => count == needed)
+          else => why == :too_few_shafts(fewest, :exactly, :within_span)
         }
 
         continue

@@ -146,15 +146,11 @@ pub fn rejection_text(rejection: Rejection, limits: Limits) -> Text {
   match rejection {
     :no_satin_step(at, repeat) =>
       "stripe {at + 1}: no step makes a satin with a repeat of {repeat}; use 5, or 7 or more"
-    :too_few_shafts(needed) =>
-      "these stripes need {needed} shafts, and the loom has {limits.shafts}"
-    :too_few_shafts_at_best(least) =>
-      "these stripes need {least} shafts or more, and the loom has {limits.shafts}"
-    :too_few_shafts_within_span(needed) =>
-      "within the span limit, these stripes need {needed} shafts, and the loom has {limits.shafts}"
-    :too_few_shafts_within_span_at_best(least) =>
-      "within the span limit, these stripes need {least} shafts or more, "
-        + "and the loom has {limits.shafts}"
+    :too_few_shafts(needed, bound, among) => {
+      scope = if among == :within_span { "within the span limit, " } else { "" }
+      or_more = if bound == :or_more { " or more" } else { "" }
+      "{scope}these stripes need {needed} shafts{or_more}, and the loom has {limits.shafts}"
+    }
     :too_few_treadles(needed) =>
       "these stripes need {needed} treadles, and the loom has {loom_treadles(limits)}"
     :span_in_stripe(at, span) =>

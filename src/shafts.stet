@@ -16,11 +16,11 @@ fn rejection_for_shafts(tally: Tally, stripes: [Stripe], limits: Limits) -> Reje
 
   proof tally_counts_every_setup(tally, stripes)
   least = tally.least()
-  if tally.is_settled() { return :too_few_shafts(least) }
+  if tally.is_settled() { return :too_few_shafts(least, :exactly, :all_of_them) }
 
   // A loom with just `least` shafts may well be rejected too, so look for a count that would do.
   start = fitting.any_within_span(stripes, limits.max_span, tally)
-    else return :too_few_shafts_at_best(least)
+    else return :too_few_shafts(least, :or_more, :all_of_them)
   rejection_within_span(Fitting.of(start, stripes, limits.max_span, tally, limits.shafts), limits)
 }
 
@@ -72,9 +72,6 @@ fn rejection_within_span(found: Fitting, limits: Limits) -> Rejection {
   claim result.is_true_of(found.stripes, limits)
 
   proof tally_counts_every_setup(found.tally, found.stripes)
-  if found.least == found.shafts {
-    :too_few_shafts_within_span(found.least)
-  } else {
-    :too_few_shafts_within_span_at_best(found.least)
-  }
+  bound = if found.least == found.shafts { Bound.exactly } else { Bound.or_more }
+  :too_few_shafts(found.least, bound, :within_span)
 }

@@ -31,17 +31,12 @@ pub spec fn Rejection.is_true_of(self, stripes: [Stripe], limits: Limits) -> Boo
     :no_satin_step(at, repeat) => at < stripes.size
       and stripes[at].repeat == repeat
       and every step: Int { not stripes[at].allows(step) }
-    :too_few_shafts(needed) =>
-      needed > limits.shafts and always_need(stripes, limits.heddles, needed)
-    :too_few_shafts_at_best(least) => least > limits.shafts and every setup: Setup {
-      if setup.weaves(stripes) and setup.threading.fills(limits.heddles) {
-        setup.threading.lifts.size >= least
-      }
+    :too_few_shafts(needed, bound, among) => needed > limits.shafts and match (among, bound) {
+      (:all_of_them, :exactly) => always_need(stripes, limits.heddles, needed)
+      (:all_of_them, :or_more) => never_need_fewer(stripes, limits.heddles, needed)
+      (:within_span, :exactly) => is_fewest_shafts(stripes, limits, needed)
+      (:within_span, :or_more) => need_within_span(stripes, limits, needed)
     }
-    :too_few_shafts_within_span(needed) =>
-      needed > limits.shafts and is_fewest_shafts(stripes, limits, needed)
-    :too_few_shafts_within_span_at_best(least) =>
-      least > limits.shafts and need_within_span(stripes, limits, least)
     :too_few_treadles(needed) => limits.treadles is some(treadles)
       and needed > treadles
       and is_fewest_treadles(stripes, needed)
@@ -75,6 +70,14 @@ spec fn always_need(stripes: [Stripe], heddles: Int, shafts: Int) -> Bool {
   every setup: Setup {
     if setup.weaves(stripes) and setup.threading.fills(heddles) {
       setup.threading.lifts.size == shafts
+    }
+  }
+}
+
+spec fn never_need_fewer(stripes: [Stripe], heddles: Int, shafts: Int) -> Bool {
+  every setup: Setup {
+    if setup.weaves(stripes) and setup.threading.fills(heddles) {
+      setup.threading.lifts.size >= shafts
     }
   }
 }
