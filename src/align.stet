@@ -9,6 +9,7 @@ import ./borders { are_within, border_span, span_after }
 import ./budget { Budget, check_memory }
 import ./cost { Cost }
 import ./multiples
+import ./prices
 import ./stripe { PlacedStripe, Stripe, is_arrangement_of, starts_at_first_pick }
 import ./tally { Tally, is_slid, sliding_keeps_total }
 

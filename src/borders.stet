@@ -141,11 +141,6 @@ pub fn longest_span(stripes: [PlacedStripe]) -> Int {
   crossing.max() else panic("there's at least one stripe")
 }
 
-// About what one call of `spans_by_slide` costs, in a Budget's units.
-pub fn work_of_sliding(left: Stripe, right: Stripe) -> Int {
-  900 + (left.repeat + right.repeat).pow(2) + 4 * left.repeat * right.repeat
-}
-
 // The shortest that any steps and alignment can make the longest span across the border.
 pub fn least_span(left: Stripe, right: Stripe) -> Int {
   claim every before: PlacedStripe {

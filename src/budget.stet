@@ -1,10 +1,8 @@
 // Limits the time and memory of a search that could otherwise run for hours.
 //
 // Work is counted and never timed, so that a command gives the same answer on any computer, however
-// busy. A unit is what took about a nanosecond when the searches were measured.
-
-// Sizes are only estimated, so this leaves a margin below the gigabyte that's promised.
-const max_bytes = 800_000_000
+// busy. prices.stet says what each job costs.
+import ./prices { max_bytes }
 
 pub type Budget { work: Int }
 pub type OverBudget {}

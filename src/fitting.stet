@@ -5,16 +5,9 @@ import ./borders
 import ./budget { Budget, OverBudget }
 import ./floors
 import ./nudge
+import ./prices
 import ./stripe { PlacedStripe, Stripe, starts_at_first_pick }
 import ./tally { Tally }
-
-// Together these can take nearly all of the ten seconds that are promised.
-const start_work = 300_000_000
-const quick_search_work = 100_000_000
-const graph_work = 300_000_000
-const floors_work = 600_000_000
-const nudge_work = 1_000_000_000
-const search_work = 3_700_000_000  // Any search of up to two seconds has to end within this.
 
 // What's known so far, of the arrangements that keep the span limit.
 pub type Fitting {
@@ -40,7 +33,7 @@ pub fn any_within_span(stripes: [Stripe], max_span: Int, tally: Tally) -> List<P
     align.fits(ring, stripes, max_span) and starts_at_first_pick(ring)
   }
 
-  var budget = Budget(start_work)
+  var budget = Budget(prices.start_work)
   align.arrange_within(stripes, max_span, tally, Int.max_value(), edit budget) catch OverBudget {} {
     none
   }
@@ -63,11 +56,11 @@ pub fn Fitting.of(
 
   shafts = tally.shafts_for(start)
   var fitting = Fitting { stripes, max_span, tally, ring: start, shafts, least: tally.least() }
-  fitting.search(loom_shafts, quick_search_work)  // This settles most designs.
+  fitting.search(loom_shafts, prices.quick_search_work)  // This settles most designs.
   if fitting.is_settled(loom_shafts) { return fitting }
 
   fitting.narrow(loom_shafts)
-  fitting.search(loom_shafts, search_work)
+  fitting.search(loom_shafts, prices.search_work)
   fitting
 }
 
@@ -104,9 +97,9 @@ fn Fitting.search(edit self, loom_shafts: Int, work: Int) {
 fn Fitting.narrow(edit self, loom_shafts: Int) {
   claim @builds_on(old self)
 
-  var budget = Budget(graph_work)
+  var budget = Budget(prices.graph_work)
   graph = Graph.of(@stripes, @max_span, edit budget) catch OverBudget {} { return }
-  work = floors_work / @tally.families.size
+  work = prices.floors_work / @tally.families.size
   fewest = @tally.families.map(family => floors.floor(family, graph, @tally.heddles, work))
   prove every ring: List<PlacedStripe> {
     if align.fits(ring, @stripes, @max_span) { fewest.sum() <= @tally.total(ring, ring.size) }
@@ -115,7 +108,7 @@ fn Fitting.narrow(edit self, loom_shafts: Int) {
   @least = max(@least, fewest.sum())
 
   goal = max(@least, loom_shafts)
-  ring = nudge.toward_fewer_shafts(@ring, graph, @tally, fewest, goal, nudge_work)
+  ring = nudge.toward_fewer_shafts(@ring, graph, @tally, fewest, goal, prices.nudge_work)
   if borders.longest_span(ring) > @max_span { panic("nudging let a long span through") }
   self = Fitting { ..self, shafts: @tally.shafts_for(ring), ring }
 }

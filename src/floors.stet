@@ -7,6 +7,7 @@ part proofs/floors
 
 import ./align { Graph, Placement }
 import ./budget { Budget, OverBudget }
+import ./prices
 import ./stripe { PlacedStripe }
 import ./tally { Family, extras, fresh_for_tie, tied_at }
 import ./threading { Heddles }
@@ -29,6 +30,7 @@ pub fn floor(family: Family, graph: Graph, heddles: Heddles, work: Int) -> Int {
   var least = family.least(heddles)
   if family.is_settled(heddles) { return least }
 
+  // Finding the demands gets only half of the work, so that some is always left for using them.
   demands = demands_on(family, graph, work / 2) catch OverBudget {} { [demand_on_all(family)] }
   room = family.room.max() else panic("a family has ties")
   supply = Supply { room, most: family.waiting_stripes, heddles }
@@ -79,7 +81,7 @@ fn Supply.falls_short(
     if succeeds and result { not @meets(demands, unmet, ties, fresh, loads) }
   }
 
-  budget.spend(100 + demands.size * (10 + ties))
+  budget.spend(prices.weigh_demands(demands.size, ties))
   on_fresh_shafts = fresh * min(@heddles, @most - @room)
   for at, demand in demands {
     marked = demand.ties[..ties].count(is_marked => is_marked)
@@ -134,7 +136,7 @@ fn evenly_spread_sets(repeat: Size, edit budget: Budget) -> List<List<Bool>> {
   var sets = Set<List<Bool>>()
   for stride in 1..=repeat / 2 {
     for offset in 0..repeat {
-      budget.spend(100 + 10 * repeat, times: repeat)
+      budget.spend(prices.build_tie_set(repeat), times: repeat)
       for share in 1..=repeat {
         sets.add(List.filled_by(repeat, tie => (stride * tie + offset) % repeat < share))
       }
@@ -207,7 +209,7 @@ fn fewest_from_layer(
     result.size == layer.size and follow_on(family, ties, layer, onward, result)
   }
 
-  budget.spend(100 + layer.size * (20 + family.repeat))
+  budget.spend(prices.count_layer(layer.size, family.repeat))
   var own = List<Int?>()
   for placement in layer {
     after = fewest_after(placement, onward, fewest, edit budget)
@@ -230,7 +232,7 @@ fn fewest_after(placement: Placement, onward: [Int?], fewest: Int, edit budget: 
 
   var best: Int? = none
   for link in placement.links {
-    budget.spend(3)
+    budget.spend(prices.follow_link)
     threads = onward[link.to] else continue
     if threads == fewest { return fewest }
     best = min(best else threads, threads)

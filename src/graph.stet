@@ -46,7 +46,7 @@ fn layer_of(left: Choices, right: Choices, max_span: Int, edit budget: Budget) -
   repeat = left.stripe.repeat
   pay_for_joins(left, right, edit budget)
   budget.spend(
-    20 * left.candidates.size * repeat,
+    prices.link_placements * left.candidates.size * repeat,
     times: right.candidates.size * right.stripe.repeat,
   )
   border = allowed_joins(left, right, max_span)

@@ -6,14 +6,27 @@ import random
 import ./align { Graph }
 import ./budget { Budget, OverBudget }
 import ./cost { Cost }
+import ./prices
 import ./stripe {
   PlacedStripe, Stripe, begun_at_first_tie, is_arrangement_of, starts_at_first_pick,
 }
 import ./tally { Tally }
 import ./threading { Heddles }
 
-// A longer run seldom meets the next stripe within the span limit.
-const longest_run = 40
+// Like the numbers in prices.stet, these settle which moves are tried. Changing one can change a
+// draft, and so can drawing the random numbers in another order, so keep them as they are.
+const seed = 1
+const longest_run = 40  // A longer one seldom meets the next stripe within the span limit.
+
+// A scramble tries up to this many runs for each stripe, which is enough to move most of them.
+const most_scrambling_runs = 2
+
+// Tidying has no goal to stop at, so it tries this many runs for each stripe, if the work lasts.
+const tidying_runs = 1000
+
+// How many runs an attempt tries for each stripe. The early rounds are short, so that a family that
+// can't do with fewer shafts leaves work for the rest, and later ones grow to suit a hard warp.
+fn attempt_runs(round: Int) -> Int { 20 + round * round }
 
 // A placement for each stripe, and the totals that it's judged by.
 data Arrangement {
@@ -58,7 +71,7 @@ pub fn toward_fewer_shafts(
     placed => tally.families.find_where(family => family.has(placed.stripe))
       else panic("each stripe has a family")
   )
-  var nudger = Nudger { graph, tally, family_of, rng: random.new(1), budget: Budget(work) }
+  var nudger = Nudger { graph, tally, family_of, rng: random.new(seed), budget: Budget(work) }
   var best = nudger.arrangement_of(ring)
   nudger.improve(edit best, floors, goal) catch OverBudget {} {}
 
@@ -104,15 +117,17 @@ fn Nudger.improve(edit self, edit best: Arrangement, floors: [Int], goal: Int) {
 // Tries to get each family down to these shafts. The first round spoils the cloth no more than it
 // has to. Later ones try for longer, and every other one scrambles it first, to escape a dead end.
 fn Nudger.attempt(edit self, start: Arrangement, shafts: [Int], round: Int) -> Arrangement? {
-  @budget.spend(start.numbers.size + 4 * @tally.bytes())
+  @budget.spend(prices.start_attempt(start.numbers.size, @tally.bytes()))
   var current = copy start
   if round > 0 and round % 2 == 0 {
-    for _ in 0..@rng.below(2 * current.numbers.size) { @try_a_run(edit current, _ => true) }
+    for _ in 0..@rng.below(most_scrambling_runs * current.numbers.size) {
+      @try_a_run(edit current, _ => true)
+    }
   }
 
   tally = @tally
   var score = current.score(tally, shafts)
-  for _ in 0..current.numbers.size * (20 + round * round) {
+  for _ in 0..current.numbers.size * attempt_runs(round) {
     if score.threads_in_the_way == 0 { break }
     @try_a_run(edit current, moved => {
       next = moved.score(tally, shafts)
@@ -133,7 +148,7 @@ fn Nudger.attempt(edit self, start: Arrangement, shafts: [Int], round: Int) -> A
 // Wins back what scatter and clean borders it can, without going over the goal.
 fn Nudger.tidy(edit self, edit current: Arrangement, goal: Int) {
   tally = @tally
-  for _ in 0..1000 * current.numbers.size {
+  for _ in 0..tidying_runs * current.numbers.size {
     cost = current.cost
     @try_a_run(edit current, moved => moved.cost <= cost and moved.shafts(tally).sum() <= goal)
   }
@@ -142,7 +157,7 @@ fn Nudger.tidy(edit self, edit current: Arrangement, goal: Int) {
 // Moves a random run of stripes, and moves it back unless the result is to be kept.
 fn Nudger.try_a_run(edit self, edit current: Arrangement, is_kept: fn(Arrangement) -> Bool) {
   var run = @random_run(current) else return
-  @budget.spend((100 + @tally.bytes() / 2) * (1 + run.numbers.size))
+  @budget.spend(prices.try_run(run.numbers.size, @tally.bytes()))
   @exchange(edit current, edit run)
   if not is_kept(current) { @exchange(edit current, edit run) }
 }
@@ -155,7 +170,7 @@ fn Nudger.random_run(edit self, current: Arrangement) -> Run? {
   for ahead in 0..min(count, longest_run) {
     at = (run.after + ahead) % count
     placement = @graph.layers[at].value[number]
-    @budget.spend(50 + min(placement.links.size, 700))
+    @budget.spend(prices.lengthen_run(placement.links.size))
     if ahead > 0 and placement.span_into(current.numbers[(at + 1) % count]) is not none {
       return run
     }

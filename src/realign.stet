@@ -106,17 +106,15 @@ fn Search.of(choices: [Choices], max_span: Int, shafts: Int, edit budget: Budget
   for at, left in choices {
     right = choices[(at + 1) % choices.size]
     pay_for_joins(left, right, edit budget)
-
-    // For each placement, there's up to a join to each candidate, and a route from each start.
     placements = left.candidates.size * left.stripe.repeat
-    bytes += 500 + 40 * placements * (right.candidates.size + choices[0].candidates.size)
+    bytes += prices.stripe_bytes(placements, right.candidates.size, choices[0].candidates.size)
     check_memory(bytes)
   }
 
   circuit = Circuit.of(choices, max_span)
   routes = List.filled_by(choices[0].candidates.size, first => {
     lap = circuit.lap_from(choices[0].number(first, 0))
-    budget.spend(3, times: lap.tries)
+    budget.spend(prices.try_route, times: lap.tries)
     lap.routes
   })
 
@@ -124,12 +122,12 @@ fn Search.of(choices: [Choices], max_span: Int, shafts: Int, edit budget: Budget
 }
 
 fn pay_for_choices(stripes: [Stripe], edit budget: Budget) {
-  for stripe in stripes { budget.spend(1000 + stripe.repeat.pow(2)) }
+  for stripe in stripes { budget.spend(prices.list_choices(stripe.repeat)) }
 }
 
 fn pay_for_joins(left: Choices, right: Choices, edit budget: Budget) {
   pairs = left.candidates.size * right.candidates.size
-  budget.spend(borders.work_of_sliding(left.stripe, right.stripe), times: pairs)
+  budget.spend(prices.slide_border(left.stripe.repeat, right.stripe.repeat), times: pairs)
 }
 
 fn Search.cheapest_that_fits(self, tally: Tally, edit budget: Budget) -> List<PlacedStripe>? {
@@ -164,7 +162,7 @@ fn Search.cheapest_that_fits(self, tally: Tally, edit budget: Budget) -> List<Pl
       }
     }
 
-    budget.spend(300 + tally_bytes + min(leads.size / 1000, 800))  // A large heap is slower.
+    budget.spend(prices.take_lead(tally_bytes, leads.size))
     lead = try leads.pop(is_more_promising)
     position = @position_before(lead.tail.position, lead.number)
     if seen.has(position) { continue }
@@ -177,7 +175,7 @@ fn Search.cheapest_that_fits(self, tally: Tally, edit budget: Budget) -> List<Pl
       return stripes.list()
     }
 
-    check_memory(@bytes + 56 * leads.size + (300 + 2 * tally_bytes) * seen.size)
+    check_memory(@bytes + prices.search_bytes(leads.size, seen.size, tally_bytes))
     route = @routes[position.first][position.at][position.number] else panic("a lead has a route")
     cost = lead.priority.cost.minus(route.cost)
     @add_leads(edit leads, Frozen.of(Tail { position, cost, stripes }), edit budget)
@@ -223,9 +221,9 @@ fn Search.add_leads(self, edit leads: Heap<Lead>, tail: Frozen<Tail>, edit budge
 
   from = tail.position
   left = @path[from.at - 1]
-  sliding = borders.work_of_sliding(left.stripe, @path[from.at].stripe)
-  budget.spend(300 + sliding * left.candidates.size)
-  work_of_lead = 45 + from.tally.bytes() / 4
+  sliding = prices.slide_border(left.stripe.repeat, @path[from.at].stripe.repeat)
+  budget.spend(prices.open_tail(sliding, left.candidates.size))
+  work_of_lead = prices.weigh_lead(from.tally.bytes())
   for number, span in left.spans_into(@path[from.at].placed(from.number)) {
     invariant @only_adds_leads(old leads.items(), leads.items(), tail.value)
     invariant every ring: List<PlacedStripe> {
@@ -256,7 +254,7 @@ fn Search.add_leads(self, edit leads: Heap<Lead>, tail: Frozen<Tail>, edit budge
       crowding: -tally.room(),
     }
 
-    budget.spend(90)
+    budget.spend(prices.keep_lead)
     leads.push(Lead { tail, number, priority }, is_more_promising)
   }
 }

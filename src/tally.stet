@@ -5,6 +5,7 @@
 // only decide the ties of the stripe's leftover threads, which are all different.
 part proofs/tally
 
+import ./prices
 import ./stripe { PlacedStripe, Stripe, is_arrangement_of }
 import ./threading { Heddles }
 import ./weave { Face, Repeat }
@@ -66,8 +67,8 @@ pub fn Tally.placing(self, placed: PlacedStripe) -> Tally {
 // Roughly how easily the rest of the leftovers could go on the shafts that are already started.
 pub fn Tally.room(self) -> Int { @families.sum(family => family.room.sum()) }
 
-// About how much memory it takes.
-pub fn Tally.bytes(self) -> Int { @families.sum(family => 80 + 8 * family.repeat) }
+// About how much memory it takes. Jobs that copy a tally are priced by this too.
+pub fn Tally.bytes(self) -> Int { @families.sum(family => prices.family_bytes(family.repeat)) }
 
 // No way of placing the rest of the stripes needs fewer shafts than this.
 pub fn Tally.least(self) -> Int {
