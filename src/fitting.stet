@@ -1,5 +1,25 @@
 // Finds an arrangement for a loom whose shafts the usual one would overfill, or else how many
 // shafts it would take. That can be too hard to settle, so it's given a fixed amount of work.
+//
+// This is the map of realigning. shafts.stet starts it with an arrangement that keeps the span
+// limit, which is the usual one, or `any_within_span` if the loom is plainly too small. A Fitting
+// then closes in from both sides: `shafts` falls as better arrangements are found, and `least`
+// rises as fewer shafts are ruled out. `Fitting.of` runs these stages, each on its own allowance.
+//
+// 1. realign.stet searches briefly for the best arrangement that fits. That settles most designs,
+//    and then the rest is skipped.
+// 2. graph.stet lists which placements can follow which. If that's too much, 3 and 4 are skipped.
+// 3. floors.stet counts the shafts that no path through the graph can avoid, which raises `least`.
+// 4. nudge.stet moves stripes along the graph by trial and error, which lowers `shafts`.
+// 5. realign.stet searches again, for longer. If it finds a ring that fits, that replaces the
+//    nudged one. If none does, it goes on to look for the fewest shafts.
+//
+// In the end, the design gets a draft if the loom has `shafts`, is rejected if it hasn't `least`,
+// and is otherwise undecided.
+//
+// The stages count shafts with tally.stet, and rate arrangements with cost.stet. They pay for their
+// work from a Budget, in budget.stet, at the prices in prices.stet. Where a budget runs out decides
+// some drafts, so read the warning there before you change a stage.
 import ./align { Graph }
 import ./borders
 import ./budget { Budget, OverBudget }

@@ -3,6 +3,8 @@
 // However the stripes are arranged, a set of ties gets at least some number of leftover threads.
 // Each `twill:4:10` gives one to the odd ties, for example. Fresh shafts are too few if every way
 // of sharing them among the ties leaves some set with too little room.
+//
+// This is stage 3 of the map in fitting.stet.
 part proofs/floors
 
 import ./align { Graph, Placement }

@@ -1,4 +1,6 @@
 // Every placement of each stripe, and which of them can follow which within the span limit.
+//
+// This is stage 2 of the map in fitting.stet.
 part of align
 
 // A placement of the next stripe, by its number, and the longest span across the border into it.

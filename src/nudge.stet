@@ -2,6 +2,8 @@
 //
 // This is quick however long the warp is, but it may miss an arrangement that fits, or a better
 // one. Its random numbers have a fixed seed, so that a command always gives the same answer.
+//
+// This is stage 4 of the map in fitting.stet.
 import random
 import ./align { Graph }
 import ./budget { Budget, OverBudget }

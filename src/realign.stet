@@ -3,6 +3,8 @@
 // Stripes anywhere in the ring can share a shaft, so the cheapest route to a placement is no longer
 // the only one worth keeping. This is an A* search, which traces rings back from their ends. The
 // routes say what the rest of a ring would cost if there were shafts to spare.
+//
+// This is stages 1 and 5 of the map in fitting.stet.
 part of align
 
 // All that decides how a ring can be finished: the first stripe's candidate, the leftmost stripe
