@@ -86,7 +86,8 @@ pub spec fn PlacedStripe.tie(self, thread: Int) -> Int {
   (@first_tie + @step * thread) % @stripe.repeat
 }
 
-pub fn PlacedStripe.tie_of(self, thread: Size) -> Size {
+// Returning a Size would add a range check to the innermost loop of every search.
+pub fn PlacedStripe.tie_of(self, thread: Size) -> Int {
   claim result == @tie(thread)
 
   (@first_tie + @step * thread) % @stripe.repeat
