@@ -98,7 +98,7 @@ pub fn Design.solve(stripes: [Stripe], limits: Limits) -> Design {
   _ = common_repeat(stripes)  // Refuses a cloth that's too large, before any work is spent on it.
   if fault_in_a_stripe(stripes, limits) is some(rejection) { fail rejection }
   tally = Tally.of(stripes, limits.heddles)
-  if tally.least() > limits.shafts { fail rejection_for_shafts(tally, stripes, limits) }
+  if rejection_for_shafts(tally, stripes, limits) is some(rejection) { fail rejection }
   chosen_feet = feet_within(stripes, limits)
   usual = align.arrange(stripes, limits.max_span) else fail rejection_at_border(stripes, limits)
   Fitted { placed, realignment } = fit_to_shafts(usual, tally, stripes, limits)

@@ -7,15 +7,16 @@ part of design
 // An arrangement that the loom has the shafts for.
 data Fitted { placed: List<PlacedStripe>, realignment: Realignment? }
 
-// Works out the count to give a loom that's too small for any arrangement.
-fn rejection_for_shafts(tally: Tally, stripes: [Stripe], limits: Limits) -> Rejection {
+// Rejects a loom that the tally shows to be too small for any arrangement. Telling that is quick,
+// but finding the count to give may not be.
+fn rejection_for_shafts(tally: Tally, stripes: [Stripe], limits: Limits) -> Rejection? {
   require stripes.size > 0
   proved require tally.is_for(stripes), tally.heddles == limits.heddles
-  proved require tally.least() > limits.shafts
-  claim result.is_true_of(stripes, limits)
+  claim if result is some(why) { why.is_true_of(stripes, limits) }
 
   proof tally_counts_every_setup(tally, stripes)
   least = tally.least()
+  if least <= limits.shafts { return none }
   if tally.is_settled() { return :too_few_shafts(least, :exactly, :all_of_them) }
 
   // A loom with just `least` shafts may well be rejected too, so look for a count that would do.
