@@ -113,12 +113,7 @@ fn cheapest_ring(choices: [Choices], max_span: Int) -> Ring? {
   // Sliding the whole cloth changes nothing, so the first stripe needs only one first tie.
   starts = List.filled_by(first.candidates.size, candidate => first.number(candidate, 0))
   rings = starts.filter_map(start => circuit.ring_from(start))
-  prove every ring in rings { starts_at_first_pick(ring.stripes) }
-  prove if rings.is_empty() {
-    every start in starts { circuit.ring_from(start) is none }
-  }
 
-  prove every ring in rings { is_ring_of(ring.stripes, choices, max_span) }
   prove every stripes: List<PlacedStripe> {
     if is_ring_of(stripes, choices, max_span) { not rings.is_empty() }
   } by {

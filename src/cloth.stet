@@ -2,9 +2,7 @@
 part proofs/cloth
 
 import ./multiples
-import ./stripe {
-  PlacedStripe, Stripe, each_row_has_one_binding_point, starts_at_first_pick, ties_carry_on,
-}
+import ./stripe { PlacedStripe, Stripe, each_row_has_one_binding_point, starts_at_first_pick }
 
 const addressable_bytes = 1 << 48
 

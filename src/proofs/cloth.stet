@@ -46,8 +46,6 @@ proof fn row_is_bound_once(cells: [Bool], placed: PlacedStripe, from: Int, pick:
   each_row_has_one_binding_point(onward, pick % cells.size)
   prove every at in 0..cells.size {
     (onward.tie(at) == pick % cells.size) == (cells[at] == (placed.stripe.kind == :sateen))
-  } by {
-    ties_carry_on(placed, from, at)
   }
 }
 
