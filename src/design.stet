@@ -1,6 +1,6 @@
 // Turns a designer's stripes into a cloth that fits her loom, or says why there's none.
 //
-// This file has the design, and the steps that solve it. The rest of the module is in its parts:
+// This file has the design, and `Design.solve`. The rest of the module is in its parts:
 // - outcomes has the limits that go in, and what can come out instead of the usual design.
 // - terms defines the words that the claims use.
 // - shafts judges the shafts, and blame finds the border to name in a rejection.

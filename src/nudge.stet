@@ -20,7 +20,7 @@ import ./threading { Heddles }
 const seed = 1
 const longest_run = 40  // A longer one seldom meets the next stripe within the span limit.
 
-// A scramble tries up to this many runs for each stripe, which is enough to move most of them.
+// A scramble tries up to this many runs for each stripe, so some are light and some thorough.
 const most_scrambling_runs = 2
 
 // Tidying has no goal to stop at, so it tries this many runs for each stripe, if the work lasts.

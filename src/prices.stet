@@ -25,7 +25,7 @@ pub const max_bytes = 800_000_000
 
 // Both the search and the graph pay for these two.
 
-// Ranking a stripe's steps. It has up to `repeat` of them, and each takes up to as many looks.
+// Ranking a stripe's steps. It has up to `repeat` of them, and measuring each grows with it too.
 pub fn list_choices(repeat: Int) -> Int { 1000 + repeat.pow(2) }
 
 // One call of `borders.spans_by_slide`, for stripes with these repeats. The square is for finding
